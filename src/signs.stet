@@ -1,0 +1,121 @@
+// The rules that each sign follows. A sign has no map and no clock: it knows only its own passages,
+// and what the signs at their far ends have told it.
+import ./heights { Height, Junction, Reason }
+
+// What a sign knows about one of its passages.
+pub data Link {
+  heard: Height,         // the neighbor's height
+  acknowledged: Height,  // this sign's height, as the neighbor is known to have it
+  is_closed: Bool = false,
+}
+
+pub type Event =
+  | announced(Height)  // A neighbor tells its height, which says whose it is.
+  | acknowledged(neighbor: Junction, Height)
+  | closed(neighbor: Junction)
+
+pub type Display = exit | arrow(Junction) | shelter
+
+pub type Sign {
+  pub readonly is_exit: Bool,
+  pub readonly height: Height,
+  pub readonly awaits_echo: Bool = false,
+  pub readonly links: Map<Junction, Link>,
+}
+  claim every neighbor, link in @links { link.heard.junction == neighbor }
+
+  // A sign always has something to show.
+  claim @is_exit or @height.is_cut_off or leads_below(@links, @height)
+
+// Whether a passage that isn't known to be closed leads downhill from this height.
+pub spec fn leads_below(links: Map<Junction, Link>, height: Height) -> Bool {
+  any _, link in links { not link.is_closed and link.heard < height }
+}
+
+pub spec fn Sign.knows_closed(self, neighbor: Junction) -> Bool {
+  @links.get(neighbor) is some(link) and link.is_closed
+}
+
+// Installs a sign that already knows its neighbors' heights, as they know its own.
+pub fn Sign.new(is_exit: Bool, height: Height, neighbors: [Height]) -> Sign {
+  var links = Map<Junction, Link>()
+  for heard in neighbors { links[heard.junction] = Link { heard, acknowledged: height } }
+
+  if not (is_exit or height.is_cut_off or open_heights(links).any(heard => heard < height)) {
+    panic("a survey leaves no sign stranded")
+  }
+
+  Sign { is_exit, height, links }
+}
+
+// The arrow points down the steepest passage.
+pub fn Sign.display(self) -> Display {
+  claim (result is :exit) == @is_exit
+  claim (result is :shelter) == (not @is_exit and @height.is_cut_off)
+
+  // A sign never points into a passage that it knows is closed, nor uphill.
+  claim if result is :arrow(neighbor) {
+    @links.get(neighbor) is some(link) and not link.is_closed and link.heard < @height
+  }
+
+  if @is_exit { return :exit }
+  if @height.is_cut_off { return :shelter }
+  lowest = open_heights(@links).min() else panic("a stranded sign has raised itself")
+  :arrow(lowest.junction)
+}
+
+// Returns why the sign raised itself, if it did.
+pub fn Sign.handle(edit self, event: Event) -> Reason? {
+  // A sign that still has a downhill passage doesn't raise its height.
+  claim if @is_exit or leads_below(@links, old @height) { @height == old @height }
+  claim if result is none { @height == old @height } else { @height > old @height }
+
+  // It takes note of a closure, and no late message makes it forget one.
+  claim every neighbor: Junction {
+    @knows_closed(neighbor) == ((old self).knows_closed(neighbor) or event == :closed(neighbor))
+  }
+
+  record(edit @links, event)
+  if event is :closed(_) { @awaits_echo = false }
+  if @is_exit { return none }
+
+  raise = try heights.next_raise(@height, open_heights(@links), @awaits_echo)
+  @height = raise.height
+  @awaits_echo = raise.reason is :start_search | :pass_search
+  raise.reason
+}
+
+// A sign announces its height to a neighbor again and again, for as long as this is true.
+pub fn Sign.owes(self, neighbor: Junction) -> Bool {
+  link = @links[neighbor]
+  not link.is_closed and link.acknowledged != @height
+}
+
+// Heights only ever rise, so keeping the highest makes a late or repeated message harmless.
+fn record(edit links: Map<Junction, Link>, event: Event) {
+  match event {
+    :announced(height) => {
+      edit link = links[height.junction]
+      link.heard = max(link.heard, height)
+    }
+    :acknowledged(neighbor, height) => {
+      edit link = links[neighbor]
+      link.acknowledged = max(link.acknowledged, height)
+    }
+    :closed(neighbor) => links[neighbor].is_closed = true
+  }
+}
+
+fn open_heights(links: Map<Junction, Link>) -> List<Height> {
+  claim every _, link in links { link.is_closed or result.has(link.heard) }
+  claim every height in result {
+    any _, link in links { not link.is_closed and link.heard == height }
+  }
+
+  var around = List<Height>()
+  for _, link in links {
+    if not link.is_closed { around.push(link.heard) }
+  }
+
+  around
+}
