@@ -1,0 +1,15 @@
+import ./helpers { mine_of }
+
+test "distances are to the nearest exit, by open passages" {
+  mine = mine_of(6, [(0, 2), (2, 3), (3, 4), (4, 1), (3, 5)], exits: 2)
+  expect mine.distances(Set()) == [0, 0, 1, 2, 1, 3]
+  expect mine.distances(Set.of([Passage(2, 0)])) == [0, 0, 3, 2, 1, 3]
+  expect mine.distances(Set.of([Passage(2, 3), Passage(4, 3)])) == [0, 0, 1, none, 1, none]
+}
+
+test "a name always means the same junction" {
+  var mine = Mine()
+  expect mine.find_or_add("dome") == 0 and mine.find_or_add("ramp") == 1
+  expect mine.find_or_add("dome") == 0 and mine.name(1) == "ramp"
+  expect mine.find("Dome") is none
+}

@@ -1,0 +1,24 @@
+import ./helpers { mine_of }
+
+test "signs start out pointing to the nearest exit, or showing shelter if there's none" {
+  network = Network(mine_of(6, [(0, 1), (1, 2), (2, 3), (3, 0), (4, 5)]))
+  expect network.signs.map(sign => sign.display())
+    == [:exit, :arrow(0), :arrow(1), :arrow(0), :shelter, :shelter]
+}
+
+test "a search goes to a dead end and back, and then both signs shelter" {
+  var network = Network(mine_of(3, [(0, 1), (1, 2)]))
+  expect network.handle(1, :closed(0)) == :start_search
+  expect network.handle(2, :announced(network.signs[1].height)) == :reflect_search
+  expect network.handle(1, :announced(network.signs[2].height)) == :find_cutoff
+  expect network.handle(2, :announced(network.signs[1].height)) == :hear_cutoff
+}
+
+test "an old height may arrive, but not a made-up one, nor one through a closed passage" {
+  var network = Network(mine_of(3, [(0, 1), (1, 2)]))
+  first = network.signs[1].height
+  _ = network.handle(1, :closed(0))
+  expect network.is_possible(2, :announced(first))
+  expect not network.is_possible(2, :announced(Height { ..first, offset: 9 }))
+  expect not network.is_possible(0, :announced(first))
+}
