@@ -1,5 +1,6 @@
 import ./heights { Junction }
 import ./mines { Mine, Passage }
+import ./studies { Study }
 
 // Builds a mine whose junctions are named by their numbers, and whose first few are its exits.
 // Generated passages may repeat, or lead back to their own junction, and those are left out.
@@ -12,4 +13,10 @@ pub fn mine_of(junctions: Size, passages: [(Junction, Junction)], exits: Size = 
   }
 
   mine
+}
+
+pub fn study_of(text: Str) -> Study {
+  var study = Study {}
+  study.add_lines(text)
+  study
 }

@@ -1,0 +1,101 @@
+// A study is a tunnel map and what goes wrong in it. README.md gives the format that this reads.
+import ./heights { Junction }
+import ./mines { Mine, Passage }
+
+// This leaves a run room to add up millions of the longest times without overflow.
+const max_ticks = 1_000_000_000_000
+
+pub type Ticks = Int where 0 <= it <= max_ticks
+
+// One end of a closed passage, and how long its sign takes to notice.
+pub data End { junction: Junction, lag: Ticks = 0 }
+pub data Closure { time: Ticks, first: End, second: End }
+
+pub fn Closure.passage(self) -> Passage { Passage(@first.junction, @second.junction) }
+
+pub data Study { mine: Mine = Mine(), closures: Map<Passage, Closure> = Map() }
+
+pub data InvalidLine { number: Int, message: Text }
+
+data Mistake { message: Text }
+
+table Statement | usage: Str {
+  passage       | "passage A B [C ...]"
+  exit          | "exit A [B ...]"
+  close         | "close A B at TIME [noticed after TICKS TICKS]"
+}
+
+// Adds a file's lines to the study, so that a later file can build on an earlier one's map.
+pub fn Study.add_lines(edit self, text: [u8]) {
+  for index, line in (text.strip_prefix("\u{FEFF}") else text).split('\n').list() {
+    @add_line(line) catch e { fail InvalidLine { number: index + 1, message: e.message } }
+  }
+}
+
+fn Study.add_line(edit self, line: [u8]) {
+  text = line.cut('#').0.utf8() else fail mistake("the line isn't UTF-8")
+  words = text.words().list()
+  if words.any(word => word.char_list().any(c => c.is_unsafe_to_print())) {
+    fail mistake("the line has a control character")
+  }
+
+  keyword = words.first() else return
+  statement = Statement.from_name(keyword) else {
+    keywords = Statement.all.map(known => known.name).join(", ")
+    fail mistake("a line starts with one of {keywords}, and not with {keyword}")
+  }
+
+  match (statement, words[1..]) {
+    (:passage, [_, _, ..]) => for at in 2..words.size { @add_passage(words[at - 1], words[at]) }
+    (:exit, [_, ..]) => for name in words[1..] { @mine.mark_exit(@junction(name)) }
+    (:close, [a, b, "at", time]) => @add_closure(a, b, ticks(time), 0, 0)
+    (:close, [a, b, "at", time, "noticed", "after", a_lag, b_lag]) =>
+      @add_closure(a, b, ticks(time), ticks(a_lag), ticks(b_lag))
+    else => fail mistake("expected: {statement.usage}")
+  }
+}
+
+fn Study.add_passage(edit self, a: Str, b: Str) {
+  first = @mine.find_or_add(a)
+  second = @mine.find_or_add(b)
+  if first == second { fail mistake("a passage can't lead from {a} to itself") }
+  if @mine.passages.has(Passage(first, second)) {
+    fail mistake("{a} and {b} are already joined; give a second passage a junction of its own")
+  }
+
+  @mine.connect(first, second)
+}
+
+fn Study.add_closure(edit self, a: Str, b: Str, time: Ticks, a_lag: Ticks, b_lag: Ticks) {
+  passage = @passage(a, b)
+  if @closures.has(passage) {
+    fail mistake("the passage between {a} and {b} is already closed")
+  }
+
+  @closures[passage] = Closure {
+    time,
+    first: End { junction: @junction(a), lag: a_lag },
+    second: End { junction: @junction(b), lag: b_lag },
+  }
+}
+
+fn Study.junction(self, name: Str) -> Junction {
+  @mine.find(name) else fail mistake("no passage so far leads to {name}")
+}
+
+fn Study.passage(self, a: Str, b: Str) -> Passage {
+  passage = Passage(@junction(a), @junction(b))
+  if not @mine.passages.has(passage) { fail mistake("there's no passage between {a} and {b}") }
+  passage
+}
+
+fn ticks(word: Str) -> Ticks { number(word, 0, max_ticks) }
+
+fn number(word: Str, low: Int, high: Int) -> Int {
+  claim if succeeds { low <= result <= high }
+
+  if word.to_int() is some(value) and low <= value <= high { return value }
+  fail mistake("expected a whole number from {low} to {high}, and not {word}")
+}
+
+fn mistake(take message: Text) -> Mistake { Mistake { message } }
