@@ -1,0 +1,101 @@
+// Plays out a study in simulated time: closes its passages, and carries the signs' messages.
+import ./heights { Height, Junction, Reason }
+import ./mines { Mine, Passage }
+import ./networks { Network }
+import ./signs { Display, Event }
+import ./studies { Closure, Study }
+import ./walks { Outcome }
+
+// How a sign responded to one event.
+pub data Reaction {
+  junction: Junction,
+  event: Event,
+  reason: Reason?,
+  height: Height,
+  before: Display,
+  after: Display,
+}
+
+pub type Change = closure(Closure) | reaction(Reaction)
+pub data Entry { time: Int, change: Change }
+
+type Task = close(Closure) | deliver(to: Junction, Event)
+
+// Tasks that are due at the same time run in the order that they were scheduled.
+data Scheduled { time: Int, order: Int, task: Task }
+
+fn is_earlier(a: Scheduled, b: Scheduled) -> Bool { (a.time, a.order) < (b.time, b.order) }
+
+pub type Simulation {
+  pub readonly network: Network,
+  pub readonly closed: Set<Passage> = Set(),
+  now: Int = 0,
+  agenda: Heap<Scheduled> = Heap(),
+  scheduled_count: Int = 0,
+}
+
+pub fn Simulation.new(study: Study) -> Simulation {
+  var simulation = Simulation { network: Network(study.mine) }
+  for _, closure in study.closures { simulation.schedule(closure.time, :close(closure)) }
+  simulation
+}
+
+// Runs up to the next change that's worth showing. Returns none when there's nothing left to do.
+pub fn Simulation.advance(edit self) -> Entry? {
+  while @agenda.pop(is_earlier) is some(next) {
+    @now = next.time
+    if @perform(next.task) is some(change) { return Entry { time: @now, change } }
+  }
+
+  none
+}
+
+// Where the signs would now lead someone at each junction.
+pub fn Simulation.outcomes(self, mine: Mine) -> List<Outcome> {
+  walks.outcomes(mine, @closed, @network.signs.map(sign => sign.display()))
+}
+
+fn Simulation.perform(edit self, task: Task) -> Change? {
+  match task {
+    :close(closure) => {
+      @close(closure)
+      :closure(closure)
+    }
+    :deliver(to, event) => :reaction(try @deliver(to, event))
+  }
+}
+
+fn Simulation.close(edit self, closure: Closure) {
+  @closed.add(closure.passage())
+  for (near, far) in [(closure.first, closure.second), (closure.second, closure.first)] {
+    @schedule(@now + near.lag, :deliver(near.junction, :closed(far.junction)))
+  }
+}
+
+// A closure cuts the passage's cable, and the messages that are on it are lost.
+fn Simulation.deliver(edit self, to: Junction, event: Event) -> Reaction? {
+  if event is :announced(height) and @closed.has(Passage(height.junction, to)) { return none }
+  @react(to, event)
+}
+
+fn Simulation.react(edit self, junction: Junction, event: Event) -> Reaction? {
+  before = @network.signs[junction].display()
+  reason = @network.handle(junction, event)
+  after = @network.signs[junction].display()
+  if reason is not none {
+    for neighbor in @network.signs[junction].links.keys() { @announce(junction, neighbor) }
+  }
+
+  if reason is none and after == before and event is not :closed(_) { return none }
+  Reaction { junction, event, reason, height: @network.signs[junction].height, before, after }
+}
+
+fn Simulation.announce(edit self, from: Junction, to: Junction) {
+  if not @network.signs[from].owes(to) { return }
+  @schedule(@now + 1, :deliver(to, :announced(@network.signs[from].height)))
+}
+
+fn Simulation.schedule(edit self, time: Int, task: Task) {
+  @agenda.push(Scheduled { time, order: @scheduled_count, task }, is_earlier)
+  @scheduled_count += 1
+}

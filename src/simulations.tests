@@ -1,0 +1,82 @@
+import random
+import ./helpers { mine_of, study_of }
+import ./studies { End }
+
+data Run { entries: List<Entry>, displays: List<Display> }
+
+fn Run.raises(self) -> List<(Junction, Reason)> {
+  @entries.filter_map(entry => {
+    :reaction(reaction) = entry.change else return none
+    (reaction.junction, try reaction.reason)
+  })
+}
+
+// Runs a study to its end, and checks the rules in NOTES.md on the way.
+fn run(study: Study) -> Run {
+  var simulation = Simulation(study), entries = List<Entry>()
+  var noticed = Set<(Junction, Junction)>()
+  while simulation.advance() is some(entry) {
+    entries.push(entry)
+    :reaction(reaction) = entry.change else continue
+    if reaction.event is :closed(neighbor) { noticed.add((reaction.junction, neighbor)) }
+    match reaction.after {
+      :arrow(to) => expect not noticed.has((reaction.junction, to))
+      :shelter => expect study.mine.distances(simulation.closed)[reaction.junction] is none
+      :exit => expect reaction.reason is none
+    }
+  }
+
+  outcomes = simulation.outcomes(study.mine)
+  expect outcomes.all(outcome => outcome.is_right())
+  finished = Run { entries, displays: outcomes.map(outcome => outcome.display) }
+
+  // Each end of a closure starts one search at most. A sign raises itself at most twice for each
+  // search, and once more to shelter.
+  searches = finished.raises().count(((_, reason)) => reason == :start_search)
+  expect searches <= 2 * study.closures.size
+  expect finished.raises().size <= (2 * searches + 1) * study.mine.places.size
+  finished
+}
+
+test "only the arrows that led to a closure turn around" {
+  ring = run(study_of("passage 0 1 2 3 4 5 0\nexit 0\nclose 0 1 at 5"))
+  expect ring.raises() == [(1, :start_search), (2, :pass_search)]
+  expect ring.displays == [:exit, :arrow(2), :arrow(3), :arrow(4), :arrow(5), :arrow(0)]
+}
+
+test "a loop of chambers that's cut off goes to shelter" {
+  cut = run(study_of("passage 0 1 2 3 4 2\nexit 0\nclose 1 2 at 5"))
+  expect cut.displays == [:exit, :arrow(0), :shelter, :shelter, :shelter]
+  expect cut.raises().has((2, :find_cutoff))
+}
+
+test "each end notices a closure after its own lag" {
+  late = run(study_of("passage 0 1 2\nexit 0 2\nclose 1 0 at 5 noticed after 30 2"))
+  expect late.entries.map(entry => entry.time) == [5, 7, 35]
+  expect late.displays == [:exit, :arrow(2), :exit]
+}
+
+// A winding tree of drifts with some crosscuts, whose closures overlap with one another's searches.
+fn random_study(edit rng: random.Rng) -> Study {
+  size = rng.between(2, 24)
+  var passages = List<(Junction, Junction)>()
+  for at in 1..size { passages.push((at, rng.between(max(at - 3, 0), at - 1))) }
+  for _ in 0..rng.below(size) { passages.push((rng.below(size), rng.below(size))) }
+
+  var study = Study { mine: mine_of(size, passages, exits: rng.between(1, 2)) }
+  span = rng.between(1, 100)
+  for passage in rng.sample(study.mine.passages.keys(), rng.between(1, size / 2)) {
+    study.closures[passage] = Closure {
+      time: rng.below(span),
+      first: End { junction: passage.low, lag: rng.below(10) },
+      second: End { junction: passage.high, lag: rng.below(10) },
+    }
+  }
+
+  study
+}
+
+test "the rules hold in random mines" (seed: u32) {
+  var rng = random.new(seed)
+  for _ in 0..20 { _ = run(random_study(edit rng)) }
+}
