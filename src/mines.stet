@@ -1,4 +1,5 @@
 // The tunnel map. The simulation and the final check use it, and the signs never see it.
+import graph
 import ./heights { Junction }
 
 // A passage is the same whichever end is named first.
@@ -50,10 +51,26 @@ pub fn Mine.distances(self, closed: Set<Passage>) -> List<Int?> {
   while queue.pop_front() is some((junction, distance)) {
     if distances[junction] is not none { continue }
     distances[junction] = distance
-    for neighbor in @places[junction].neighbors {
-      if not closed.has(Passage(junction, neighbor)) { queue.push_back((neighbor, distance + 1)) }
-    }
+    for neighbor in @open_neighbors(junction, closed) { queue.push_back((neighbor, distance + 1)) }
   }
 
   distances
+}
+
+// Splits these junctions into groups that can reach one another by open passages.
+pub fn Mine.groups(self, junctions: [Junction], closed: Set<Passage>) -> List<List<Junction>> {
+  var waiting = Set.of(junctions), groups = List<List<Junction>>()
+  for start in junctions {
+    if not waiting.has(start) { continue }
+    reached = graph.reachable([start], junction => @open_neighbors(junction, closed))
+    group = reached.keys().filter(junction => waiting.has(junction)).sorted()
+    for junction in group { waiting.swap_remove(junction) }
+    groups.push(group)
+  }
+
+  groups
+}
+
+fn Mine.open_neighbors(self, junction: Junction, closed: Set<Passage>) -> List<Junction> {
+  @places[junction].neighbors.filter(neighbor => not closed.has(Passage(junction, neighbor)))
 }

@@ -13,3 +13,8 @@ test "a name always means the same junction" {
   expect mine.find_or_add("dome") == 0 and mine.name(1) == "ramp"
   expect mine.find("Dome") is none
 }
+
+test "junctions are grouped by the open passages between them" {
+  mine = mine_of(5, [(0, 1), (1, 2), (2, 3), (3, 4)])
+  expect mine.groups([1, 2, 4], Set.of([Passage(1, 2)])) == [[1], [2, 4]]
+}

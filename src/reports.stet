@@ -1,0 +1,129 @@
+// Puts a run into words.
+import unicode
+import ./heights { Height, Junction, Reason }
+import ./mines { Mine, Passage }
+import ./signs { Display }
+import ./simulations { Entry, Reaction }
+import ./walks { Outcome }
+
+const time_width = 6
+
+pub type Report { mine: read Mine, shows_heights: Bool, name_width: Int }
+
+pub fn Report.new(mine: Mine, shows_heights: Bool) -> Report {
+  var name_width = "SHELTER".size
+  for place in mine.places { name_width = max(name_width, place.name.char_count()) }
+  Report { mine, shows_heights, name_width }
+}
+
+// One line of the timeline.
+pub fn Report.entry(self, entry: Entry) -> Text {
+  time = "{entry.time}".pad_start(time_width)
+  change = match entry.change {
+    :closure(closure) => "CLOSED: {@passage(closure.first.junction, closure.second.junction)}"
+    :reaction(reaction) => @reaction(reaction)
+  }
+
+  "{time}  {change}\n"
+}
+
+fn Report.reaction(self, reaction: Reaction) -> Text {
+  var remarks = List<Text>()
+  if reaction.event is :closed(neighbor) {
+    remarks.push("sees the way to {@mine.name(neighbor)} closed")
+  }
+
+  if reaction.reason is some(reason) {
+    height = if @shows_heights { " [{@height(reaction.height)}]" } else { "" }
+    remarks.push("{describe(reason)}{height}")
+  }
+
+  if reaction.before is :arrow(former) and reaction.after != reaction.before {
+    remarks.push("turns from {@mine.name(former)}")
+  }
+
+  name = @mine.name(reaction.junction).pad_end(@name_width)
+  display = @display(reaction.after).pad_end(@name_width + "-> ".size)
+  "{name}  {display}  {remarks.join(", ")}"
+}
+
+table describe(reason: Reason) -> Str {
+  :start_search    => "starts a search"
+  :pass_search     => "passes the search on"
+  :reflect_search  => "reflects the search"
+  :pass_reflection => "passes the reflection back"
+  :find_cutoff     => "gets its search back from every direction"
+  :hear_cutoff     => "hears of the cutoff"
+  :walled_in       => "has no passage left"
+}
+
+fn Report.height(self, height: Height) -> Text {
+  if height.is_cut_off { return "cut off" }
+  leg = if height.is_reflected { "reflected" } else { "outward" }
+  "round {height.search.round} from {@mine.name(height.search.origin)}, {leg}, {height.offset}"
+}
+
+// A table of what each sign shows, and where that leads.
+pub fn Report.signs(self, outcomes: [Outcome]) -> Text {
+  var rows = List<List<Text>>()
+  for junction, outcome in outcomes {
+    var row: List<Text> = ["  {@mine.name(junction)}", @display(outcome.display)]
+    if outcome.display is :arrow(_) { row.push(@destination(outcome)) }
+    rows.push(row)
+  }
+
+  unicode.format_table(rows, [])
+}
+
+fn Report.destination(self, outcome: Outcome) -> Text {
+  match outcome.walk.ending {
+    :exit(exit) => {
+      length = outcome.walk.passages
+      var text = "{length.with_noun("passage", "passages")} to {@mine.name(exit)}"
+      if outcome.shortest is some(shortest) and shortest < length {
+        text.add(" (the shortest way out has {shortest})")
+      }
+
+      text
+    }
+    :shelter(junction) => "leads to shelter at {@mine.name(junction)}"
+    :blocked(from, to) => "leads into the closed passage {@passage(from, to)}"
+    :circle => "leads in a circle"
+  }
+}
+
+// The chambers that are directed to shelter, with a line for each group that can reach one another.
+pub fn Report.shelters(self, outcomes: [Outcome], closed: Set<Passage>) -> Text {
+  sheltering = junctions_where(outcomes, outcome => outcome.display is :shelter)
+  if sheltering.is_empty() { return "  nobody\n" }
+  @mine.groups(sheltering, closed).map(group => "  {@names(group)}\n").join("")
+}
+
+pub fn Report.verdict(self, outcomes: [Outcome]) -> Text {
+  misled = junctions_where(outcomes, outcome => not outcome.is_right())
+  if not misled.is_empty() { return "MISLED: {@names(misled)}\n" }
+  "Every junction with a way out is led to an exit, and every other one to shelter.\n"
+}
+
+fn junctions_where(outcomes: [Outcome], is_wanted: fn(Outcome) -> Bool) -> List<Junction> {
+  var found = List<Junction>()
+  for junction, outcome in outcomes {
+    if is_wanted(outcome) { found.push(junction) }
+  }
+
+  found
+}
+
+fn Report.display(self, display: Display) -> Text {
+  match display {
+    :exit => "EXIT"
+    :arrow(to) => "-> {@mine.name(to)}"
+    :shelter => "SHELTER"
+  }
+}
+
+fn Report.passage(self, a: Junction, b: Junction) -> Text { "{@mine.name(a)} - {@mine.name(b)}" }
+
+fn Report.names(self, junctions: [Junction]) -> Text {
+  junctions.map(junction => @mine.name(junction)).join(", ")
+}
