@@ -1,0 +1,44 @@
+const drift = Passage(0, 1)
+
+fn with_outages(take outages: List<Outage>) -> Cables {
+  Cables(Faults { outages: Map.of_pairs([(drift, outages)]) }, 1)
+}
+
+test "a cable with no faults delivers once, in one tick" {
+  var cables = Cables(Faults {}, 1)
+  expect cables.send(drift, 5) == [6] and cables.receive(drift, 6)
+  expect cables.repeat_time(drift, 5) == 8
+}
+
+test "messages are lost, duplicated and delayed as often as asked" {
+  var cables =
+    Cables(Faults { loss: 20, duplication: 50, delay: Delay { shortest: 2, longest: 4 } }, 1)
+  var arrivals = List<Int>()
+  for _ in 0..10_000 { arrivals.append(cables.send(drift, 0)) }
+
+  traffic = cables.traffic
+  expect 1800 < traffic.lost < 2200 and 3800 < traffic.duplicated < 4200
+  expect arrivals.size == traffic.sent - traffic.lost + traffic.duplicated
+  expect Set.of(arrivals) == Set.of([2, 3, 4])
+}
+
+test "an outage stops one cable, from its start until its end" {
+  var cables = with_outages([Outage { start: 5, end: 8 }])
+  time = each(4..=8)
+  works = time == 4 or time == 8
+  expect cables.send(drift, time).is_empty() != works
+  expect cables.receive(drift, time) == works
+  expect cables.receive(Passage(1, 2), time)
+}
+
+test "a repeat waits out overlapping outages, in whatever order they're given" {
+  cables = with_outages([Outage { start: 40, end: 90 }, Outage { start: 0, end: 50 }])
+  expect cables.repeat_time(drift, 1) == 90
+}
+
+test "nothing is repeated on a cable that will never work" {
+  var cables = Cables(Faults {}, 1)
+  cables.cut(drift, 3)
+  expect not cables.receive(drift, 3) and cables.repeat_time(drift, 3) is none
+  expect Cables(Faults { loss: 100 }, 1).repeat_time(drift, 0) is none
+}
