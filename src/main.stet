@@ -9,6 +9,7 @@ import ./studies { Study }
 // Shows how a mine's exit signs turn as passages close, and which chambers they direct to shelter.
 data Options {
   files: List<cli.FileOrDash>,  // the tunnel map, then what goes wrong (default: standard input)
+  seed: Int = 1,                // chooses the random message faults
   heights: Bool,                // show each new height in the timeline
   summary: Bool,                // show only how the run ends
 }
@@ -40,7 +41,7 @@ fn add_file(edit study: Study, file: cli.File?) {
 // Returns whether the signs end up right.
 fn play(study: Study, options: Options, print: fn([u8]) fails io.Error) -> Bool {
   report = Report(study.mine, options.heights)
-  var simulation = Simulation(study)
+  var simulation = Simulation(study, options.seed)
   if options.summary {
     while simulation.advance() is not none {}
   } else {

@@ -37,3 +37,8 @@ pub fn Network.handle(edit self, junction: Junction, event: Event) -> Reason? {
   @held.add(@signs[junction].height)
   reason
 }
+
+// Whether no sign has anything left to announce.
+pub fn Network.is_quiet(self) -> Bool {
+  @signs.all(sign => not sign.links.any((neighbor, _) => sign.owes(neighbor)))
+}

@@ -85,6 +85,12 @@ pub fn Sign.handle(edit self, event: Event) -> Reason? {
   raise.reason
 }
 
+// Even a repeated announcement is acknowledged, since the first reply may have been lost.
+pub fn Sign.reply(self, event: Event) -> Event? {
+  :announced(height) = event else return none
+  :acknowledged(@height.junction, height)
+}
+
 // A sign announces its height to a neighbor again and again, for as long as this is true.
 pub fn Sign.owes(self, neighbor: Junction) -> Bool {
   link = @links[neighbor]

@@ -1,4 +1,5 @@
 // Plays out a study in simulated time: closes its passages, and carries the signs' messages.
+import ./cables { Cables }
 import ./heights { Height, Junction, Reason }
 import ./mines { Mine, Passage }
 import ./networks { Network }
@@ -19,7 +20,11 @@ pub data Reaction {
 pub type Change = closure(Closure) | reaction(Reaction)
 pub data Entry { time: Int, change: Change }
 
-type Task = close(Closure) | deliver(to: Junction, Event)
+type Task =
+  | close(Closure)
+  | notice_closure(junction: Junction, neighbor: Junction)
+  | deliver(from: Junction, to: Junction, Event)
+  | repeat(Height, to: Junction)
 
 // Tasks that are due at the same time run in the order that they were scheduled.
 data Scheduled { time: Int, order: Int, task: Task }
@@ -29,13 +34,14 @@ fn is_earlier(a: Scheduled, b: Scheduled) -> Bool { (a.time, a.order) < (b.time,
 pub type Simulation {
   pub readonly network: Network,
   pub readonly closed: Set<Passage> = Set(),
+  pub readonly cables: Cables,
   now: Int = 0,
   agenda: Heap<Scheduled> = Heap(),
   scheduled_count: Int = 0,
 }
 
-pub fn Simulation.new(study: Study) -> Simulation {
-  var simulation = Simulation { network: Network(study.mine) }
+pub fn Simulation.new(study: Study, seed: Int) -> Simulation {
+  var simulation = Simulation { network: Network(study.mine), cables: Cables(study.faults, seed) }
   for _, closure in study.closures { simulation.schedule(closure.time, :close(closure)) }
   simulation
 }
@@ -61,20 +67,27 @@ fn Simulation.perform(edit self, task: Task) -> Change? {
       @close(closure)
       :closure(closure)
     }
-    :deliver(to, event) => :reaction(try @deliver(to, event))
+    :notice_closure(junction, neighbor) => :reaction(try @react(junction, :closed(neighbor)))
+    :deliver(from, to, event) => :reaction(try @deliver(from, to, event))
+    :repeat(height, to) => {
+      // A newer height has repeats of its own.
+      if @network.signs[height.junction].height == height { @announce(height.junction, to) }
+      none
+    }
   }
 }
 
 fn Simulation.close(edit self, closure: Closure) {
   @closed.add(closure.passage())
+  @cables.cut(closure.passage(), @now)
   for (near, far) in [(closure.first, closure.second), (closure.second, closure.first)] {
-    @schedule(@now + near.lag, :deliver(near.junction, :closed(far.junction)))
+    @schedule(@now + near.lag, :notice_closure(near.junction, far.junction))
   }
 }
 
-// A closure cuts the passage's cable, and the messages that are on it are lost.
-fn Simulation.deliver(edit self, to: Junction, event: Event) -> Reaction? {
-  if event is :announced(height) and @closed.has(Passage(height.junction, to)) { return none }
+fn Simulation.deliver(edit self, from: Junction, to: Junction, event: Event) -> Reaction? {
+  if not @cables.receive(Passage(from, to), @now) { return none }
+  if @network.signs[to].reply(event) is some(reply) { @send(to, from, reply) }
   @react(to, event)
 }
 
@@ -92,7 +105,15 @@ fn Simulation.react(edit self, junction: Junction, event: Event) -> Reaction? {
 
 fn Simulation.announce(edit self, from: Junction, to: Junction) {
   if not @network.signs[from].owes(to) { return }
-  @schedule(@now + 1, :deliver(to, :announced(@network.signs[from].height)))
+  height = @network.signs[from].height
+  @send(from, to, :announced(height))
+  if @cables.repeat_time(Passage(from, to), @now) is some(time) {
+    @schedule(time, :repeat(height, to))
+  }
+}
+
+fn Simulation.send(edit self, from: Junction, to: Junction, message: Event) {
+  for time in @cables.send(Passage(from, to), @now) { @schedule(time, :deliver(from, to, message)) }
 }
 
 fn Simulation.schedule(edit self, time: Int, task: Task) {

@@ -1,4 +1,5 @@
 import random
+import ./cables { Delay, Faults, Outage }
 import ./helpers { mine_of, study_of }
 import ./studies { End }
 
@@ -12,8 +13,8 @@ fn Run.raises(self) -> List<(Junction, Reason)> {
 }
 
 // Runs a study to its end, and checks the rules in NOTES.md on the way.
-fn run(study: Study) -> Run {
-  var simulation = Simulation(study), entries = List<Entry>()
+fn run(study: Study, seed: Int = 1) -> Run {
+  var simulation = Simulation(study, seed), entries = List<Entry>()
   var noticed = Set<(Junction, Junction)>()
   while simulation.advance() is some(entry) {
     entries.push(entry)
@@ -26,6 +27,7 @@ fn run(study: Study) -> Run {
     }
   }
 
+  expect simulation.network.is_quiet()
   outcomes = simulation.outcomes(study.mine)
   expect outcomes.all(outcome => outcome.is_right())
   finished = Run { entries, displays: outcomes.map(outcome => outcome.display) }
@@ -76,7 +78,38 @@ fn random_study(edit rng: random.Rng) -> Study {
   study
 }
 
+fn random_faults(edit rng: random.Rng, mine: Mine) -> Faults {
+  delay = Delay { shortest: 1, longest: rng.between(1, 10) }
+  var faults = Faults { loss: rng.below(70), duplication: rng.below(101), delay }
+  for passage in rng.sample(mine.passages.keys(), rng.below(4)) {
+    start = rng.below(100)
+    faults.outages[passage] = [Outage { start, end: start + rng.between(1, 200) }]
+  }
+
+  faults
+}
+
 test "the rules hold in random mines" (seed: u32) {
   var rng = random.new(seed)
   for _ in 0..20 { _ = run(random_study(edit rng)) }
+}
+
+test "the rules hold in random mines, over faulty cables" (seed: u32) {
+  var rng = random.new(seed)
+  for _ in 0..20 {
+    var study = random_study(edit rng)
+    study.faults = random_faults(edit rng, study.mine)
+    _ = run(study, rng.below(1 << 32))
+  }
+}
+
+test "the signs catch up when an outage ends" {
+  var study = study_of("passage 0 1 2\nexit 0\nclose 0 1 at 5")
+  study.faults.outages[Passage(1, 2)] = [Outage { start: 0, end: 1_000_000 }]
+  expect run(study).entries.map(entry => entry.time) == [5, 5, 5, 1_000_001, 1_000_002, 1_000_003]
+}
+
+test "a message that's on its way when its passage closes is lost" {
+  cut = run(study_of("passage 0 1 2\nexit 0\nclose 0 1 at 5\nclose 1 2 at 6 noticed after 9 9"))
+  expect cut.raises() == [(1, :start_search), (1, :walled_in), (2, :walled_in)]
 }

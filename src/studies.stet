@@ -1,4 +1,5 @@
 // A study is a tunnel map and what goes wrong in it. README.md gives the format that this reads.
+import ./cables { Faults }
 import ./heights { Junction }
 import ./mines { Mine, Passage }
 
@@ -13,7 +14,11 @@ pub data Closure { time: Ticks, first: End, second: End }
 
 pub fn Closure.passage(self) -> Passage { Passage(@first.junction, @second.junction) }
 
-pub data Study { mine: Mine = Mine(), closures: Map<Passage, Closure> = Map() }
+pub data Study {
+  mine: Mine = Mine(),
+  closures: Map<Passage, Closure> = Map(),
+  faults: Faults = Faults {},
+}
 
 pub data InvalidLine { number: Int, message: Text }
 
