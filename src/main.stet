@@ -41,18 +41,22 @@ fn add_file(edit study: Study, file: cli.File?) {
 // Returns whether the signs end up right.
 fn play(study: Study, options: Options, print: fn([u8]) fails io.Error) -> Bool {
   report = Report(study.mine, options.heights)
-  var simulation = Simulation(study, options.seed)
-  if options.summary {
-    while simulation.advance() is not none {}
-  } else {
+  var simulation = Simulation(study, options.seed), last_change: Int? = none
+  if not options.summary {
     print("Signs at the start\n{report.signs(simulation.outcomes(study.mine))}\nTimeline\n")
-    while simulation.advance() is some(entry) { print(report.entry(entry)) }
-    print("\n")
   }
+
+  while simulation.advance() is some(entry) {
+    last_change = entry.time
+    if not options.summary { print(report.entry(entry)) }
+  }
+
+  if not options.summary { print("\n") }
 
   outcomes = simulation.outcomes(study.mine)
   print("Signs at the end\n{report.signs(outcomes)}\n")
   print("Directed to shelter\n{report.shelters(outcomes, simulation.closed)}\n")
+  print(reports.messages(simulation.cables.traffic, last_change, simulation.network.is_quiet()))
   print(report.verdict(outcomes))
   outcomes.all(outcome => outcome.is_right())
 }

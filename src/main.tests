@@ -41,6 +41,8 @@ test "a run shows the changing arrows, and the chambers directed to shelter" wit
     Directed to shelter
       b, c
 
+    Messages: 22 sent, 0 lost, 0 duplicated.
+    The last change was at tick 12.
     Every junction with a way out is led to an exit, and every other one to shelter.
 
     """
@@ -63,6 +65,27 @@ test "--heights shows each new height" with scenarios {
   with_tool(() => {
     output = run_command("--heights map fall").stdout
     expect output.contains("reflects the search [round 1 from b, reflected, 0]")
+  })
+}
+
+test "message faults change the timeline by the seed, but not who shelters" with scenarios {
+  faults = "lose 40%\nduplicate 20%\ndelay 1 to 9"
+  with_tool(() => {
+    first = run_command("--seed 1 map fall -", input: faults)
+    second = run_command("--seed 2 map fall -", input: faults)
+    expect first == run_command("map fall -", input: faults) and first != second
+    for run in [first, second] {
+      expect run.exit_code == 0 and run.stdout.contains("Directed to shelter\n  b, c\n")
+    }
+  })
+}
+
+test "a cable that never works again ends the run, and the misled are named" with scenarios {
+  fault = each("jam b c from 0", "lose 100%")
+  with_tool(() => {
+    run = run_command("map fall -", input: fault)
+    expect run.exit_code == 1 and run.stdout.contains("  c    -> b    leads in a circle\n")
+    expect run.stdout.ends_with("never settle, because some can never get through.\nMISLED: b, c\n")
   })
 }
 

@@ -1,5 +1,6 @@
 // Puts a run into words.
 import unicode
+import ./cables { Traffic }
 import ./heights { Height, Junction, Reason }
 import ./mines { Mine, Passage }
 import ./signs { Display }
@@ -97,6 +98,17 @@ pub fn Report.shelters(self, outcomes: [Outcome], closed: Set<Passage>) -> Text 
   sheltering = junctions_where(outcomes, outcome => outcome.display is :shelter)
   if sheltering.is_empty() { return "  nobody\n" }
   @mine.groups(sheltering, closed).map(group => "  {@names(group)}\n").join("")
+}
+
+pub fn messages(traffic: Traffic, last_change: Int?, is_quiet: Bool) -> Text {
+  var text =
+    "Messages: {traffic.sent} sent, {traffic.lost} lost, {traffic.duplicated} duplicated.\n"
+  if last_change is some(time) { text.add("The last change was at tick {time}.\n") }
+  if not is_quiet {
+    text.add("Messages never settle, because some can never get through.\n")
+  }
+
+  text
 }
 
 pub fn Report.verdict(self, outcomes: [Outcome]) -> Text {

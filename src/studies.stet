@@ -1,10 +1,10 @@
 // A study is a tunnel map and what goes wrong in it. README.md gives the format that this reads.
-import ./cables { Faults }
+import ./cables { Delay, Faults, Outage }
 import ./heights { Junction }
 import ./mines { Mine, Passage }
 
-// This leaves a run room to add up millions of the longest times without overflow.
-const max_ticks = 1_000_000_000_000
+// This leaves a run room to add up billions of the longest times without overflow.
+const max_ticks = 1_000_000_000
 
 pub type Ticks = Int where 0 <= it <= max_ticks
 
@@ -28,6 +28,10 @@ table Statement | usage: Str {
   passage       | "passage A B [C ...]"
   exit          | "exit A [B ...]"
   close         | "close A B at TIME [noticed after TICKS TICKS]"
+  lose          | "lose PERCENT"
+  duplicate     | "duplicate PERCENT"
+  delay         | "delay TICKS [to TICKS]"
+  jam           | "jam A B from TIME [until TIME]"
 }
 
 // Adds a file's lines to the study, so that a later file can build on an earlier one's map.
@@ -56,6 +60,12 @@ fn Study.add_line(edit self, line: [u8]) {
     (:close, [a, b, "at", time]) => @add_closure(a, b, ticks(time), 0, 0)
     (:close, [a, b, "at", time, "noticed", "after", a_lag, b_lag]) =>
       @add_closure(a, b, ticks(time), ticks(a_lag), ticks(b_lag))
+    (:lose, [chance]) => @faults.loss = percent(chance)
+    (:duplicate, [chance]) => @faults.duplication = percent(chance)
+    (:delay, [exact]) => @faults.delay = delay(exact, exact)
+    (:delay, [shortest, "to", longest]) => @faults.delay = delay(shortest, longest)
+    (:jam, [a, b, "from", start]) => @add_outage(a, b, ticks(start), none)
+    (:jam, [a, b, "from", start, "until", end]) => @add_outage(a, b, ticks(start), ticks(end))
     else => fail mistake("expected: {statement.usage}")
   }
 }
@@ -84,6 +94,12 @@ fn Study.add_closure(edit self, a: Str, b: Str, time: Ticks, a_lag: Ticks, b_lag
   }
 }
 
+fn Study.add_outage(edit self, a: Str, b: Str, start: Int, end: Int?) {
+  if end is some(time) and time <= start { fail mistake("a jam has to end after it starts") }
+  passage = @passage(a, b)
+  @faults.outages.get_or_insert(passage, []).push(Outage { start, end })
+}
+
 fn Study.junction(self, name: Str) -> Junction {
   @mine.find(name) else fail mistake("no passage so far leads to {name}")
 }
@@ -93,6 +109,13 @@ fn Study.passage(self, a: Str, b: Str) -> Passage {
   if not @mine.passages.has(passage) { fail mistake("there's no passage between {a} and {b}") }
   passage
 }
+
+fn delay(shortest_word: Str, longest_word: Str) -> Delay {
+  shortest = number(shortest_word, 1, max_ticks)
+  Delay { shortest, longest: number(longest_word, shortest, max_ticks) }
+}
+
+fn percent(word: Str) -> cables.Percent { number(word.trim_suffix("%"), 0, 100) }
 
 fn ticks(word: Str) -> Ticks { number(word, 0, max_ticks) }
 

@@ -25,7 +25,7 @@ test "comments, blank lines, tabs, CR LF and a byte-order mark are ignored" {
 
 test "each mistake is explained" {
   expect refusal("tunnel a b")
-    == "a line starts with one of passage, exit, close, and not with tunnel"
+    == "a line starts with one of passage, exit, close, lose, duplicate, delay, jam, and not with tunnel"
   expect refusal("passage a") == "expected: passage A B [C ...]"
   expect refusal("passage d d") == "a passage can't lead from d to itself"
   expect refusal("passage b a").starts_with("b and a are already joined")
@@ -37,7 +37,48 @@ test "each mistake is explained" {
 }
 
 test "a time has to be in range" {
-  time = each("-1", "1000000000001", "99999999999999999999", "1.5", "noon")
+  time = each("-1", "1000000001", "99999999999999999999", "1.5", "noon")
   expect refusal("close a b at {time}")
-    == "expected a whole number from 0 to 1000000000000, and not {time}"
+    == "expected a whole number from 0 to 1000000000, and not {time}"
+}
+
+test "a study has message faults, and a later setting replaces an earlier one" {
+  study = study_of(
+    "lose 5\nlose 20%\nduplicate 100\ndelay 2 to 7\npassage a b\njam a b from 1 until 4\njam b a from 9"
+  )
+  expect study.faults == Faults {
+    loss: 20,
+    duplication: 100,
+    delay: Delay { shortest: 2, longest: 7 },
+    outages: Map.of_pairs([
+      (Passage(0, 1), [Outage { start: 1, end: 4 }, Outage { start: 9, end: none }]),
+    ]),
+  }
+
+  expect study_of("delay 3").faults.delay == Delay { shortest: 3, longest: 3 }
+}
+
+test "a fault that makes no sense is refused" {
+  expect refusal("lose 101%") == "expected a whole number from 0 to 100, and not 101"
+  expect refusal("delay 0") == "expected a whole number from 1 to 1000000000, and not 0"
+  expect refusal("delay 5 to 4") == "expected a whole number from 5 to 1000000000, and not 4"
+  expect refusal("jam a b from 5 until 5") == "a jam has to end after it starts"
+  expect refusal("jam a c from 5") == "there's no passage between a and c"
+}
+
+const every_statement = """
+  passage a b c # map
+  exit a
+  close a b at 10 noticed after 1 2
+  lose 10%
+  duplicate 10
+  delay 1 to 3
+  jam b c from 1 until 9
+  """
+
+test "a damaged study is read or refused, without a panic" (position: u16, new_byte: u8?) {
+  var text = copy every_statement.bytes, study = Study {}
+  index = Int(position) % text.size
+  if new_byte is some(byte) { text[index] = byte } else { text.truncate(index) }
+  study.add_lines(text) catch e { expect 1 <= e.number <= text.split('\n').count() }
 }
