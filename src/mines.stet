@@ -16,6 +16,12 @@ pub type Mine {
   pub readonly passages: Set<Passage> = Set(),
   by_name: Map<Text, Junction> = Map(),
 }
+  // Every passage leads both ways.
+  claim every junction, place in @places {
+    every neighbor in place.neighbors {
+      neighbor < @places.size and neighbor != junction and @places[neighbor].neighbors.has(junction)
+    }
+  }
 
 pub fn Mine.new() -> Mine { Mine {} }
 
@@ -43,6 +49,8 @@ pub fn Mine.connect(edit self, a: Junction, b: Junction) {
 
 // For each junction, the fewest open passages that lead to an exit, or none if it has no way out.
 pub fn Mine.distances(self, closed: Set<Passage>) -> List<Int?> {
+  claim result.size == @places.size
+
   var distances: List<Int?> = List.filled(@places.size, none), queue = Deque<(Junction, Int)>()
   for junction, place in @places {
     if place.is_exit { queue.push_back((junction, 0)) }

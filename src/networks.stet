@@ -1,12 +1,33 @@
 // All the signs of a mine, and the three things that can happen to one. When they happen, in what
 // order and how often is up to the caller.
+part proofs/networks
+
 import ./heights { Height, Junction, Reason }
-import ./mines { Mine }
+import ./mines { Mine, Place }
 import ./signs { Event, Sign }
 
 pub type Network {
   pub readonly signs: List<Sign>,
   held: Set<Height>,  // every height that a sign has had
+}
+  claim is_truthful(@signs, @held)
+
+// All that a sign believes about a neighbor was once true, and heights have only risen since.
+pub spec fn is_truthful(all: [Sign], held: Set<Height>) -> Bool {
+  (every height in held {
+    height.junction < all.size and height <= all[height.junction].height
+  })
+    and every junction, sign in all {
+      sign.height.junction == junction
+        and held.has(sign.height)
+        and every neighbor, link in sign.links {
+          neighbor < all.size
+            and neighbor != junction
+            and held.has(link.heard)
+            and all[neighbor].links.get(junction) is some(back)
+            and link.acknowledged <= back.heard
+        }
+    }
 }
 
 // Installs the signs, each as high as it is far from an exit.
@@ -15,18 +36,30 @@ pub fn Network.new(mine: Mine) -> Network {
   surveyed = List.filled_by(distances.size, at => heights.surveyed(at, distances[at]))
   var installed = List<Sign>()
   for junction, place in mine.places {
+    invariant installed.size == junction
+    invariant every at, sign in installed { is_installed(sign, mine.places[at], at, surveyed) }
+
     around = place.neighbors.map(neighbor => surveyed[neighbor])
     installed.push(Sign(place.is_exit, surveyed[junction], around))
   }
 
-  Network { signs: installed, held: Set.of(surveyed) }
+  held = Set.of(surveyed)
+  proof starts_truthful(mine, installed, surveyed, held)
+  Network { signs: installed, held }
 }
 
-// All that the signs ask of the cables: that they don't make up a height, and don't deliver one
-// after its sender has seen the passage close.
+// All that the signs ask of the cables: that they don't make up a message, and don't deliver a
+// height after its sender has seen the passage close.
 pub fn Network.is_possible(self, junction: Junction, event: Event) -> Bool {
-  :announced(height) = event else return true
-  @held.has(height) and not @signs[height.junction].links[junction].is_closed
+  match event {
+    :announced(height) => @held.has(height)
+      and @signs[height.junction].links.get(junction) is some(link)
+      and not link.is_closed
+    :acknowledged(neighbor, height) => @signs.get(neighbor) is some(sign)
+      and sign.links.get(junction) is some(link)
+      and height <= link.heard
+    :closed(_) => true
+  }
 }
 
 // Returns why the sign at this junction raised itself, if it did.

@@ -36,8 +36,44 @@ pub spec fn Sign.knows_closed(self, neighbor: Junction) -> Bool {
   @links.get(neighbor) is some(link) and link.is_closed
 }
 
+// What a sign knows of the passage to a neighbor, once it has recorded an event.
+pub spec fn Link.after(self, neighbor: Junction, event: Event) -> Link {
+  match event {
+    :announced(height) if height.junction == neighbor and height > @heard => Link {
+      ..self,
+      heard: height,
+    }
+    :acknowledged(from, height) if from == neighbor and height > @acknowledged => Link {
+      ..self,
+      acknowledged: height,
+    }
+    :closed(to) if to == neighbor => Link { ..self, is_closed: true }
+    else => self
+  }
+}
+
+pub spec fn is_recorded(
+  before: Map<Junction, Link>,
+  event: Event,
+  after: Map<Junction, Link>,
+) -> Bool {
+  every neighbor: Junction {
+    if before.get(neighbor) is some(link) {
+      after.get(neighbor) == link.after(neighbor, event)
+    } else {
+      not after.has(neighbor)
+    }
+  }
+}
+
 // Installs a sign that already knows its neighbors' heights, as they know its own.
 pub fn Sign.new(is_exit: Bool, height: Height, neighbors: [Height]) -> Sign {
+  claim result.is_exit == is_exit and result.height == height and not result.awaits_echo
+  claim every heard in neighbors { result.links.has(heard.junction) }
+  claim every _, link in result.links {
+    neighbors.has(link.heard) and link.acknowledged == height and not link.is_closed
+  }
+
   var links = Map<Junction, Link>()
   for heard in neighbors { links[heard.junction] = Link { heard, acknowledged: height } }
 
@@ -75,6 +111,9 @@ pub fn Sign.handle(edit self, event: Event) -> Reason? {
     @knows_closed(neighbor) == ((old self).knows_closed(neighbor) or event == :closed(neighbor))
   }
 
+  claim is_recorded(old @links, event, @links)
+  claim @is_exit == old @is_exit and @height.junction == old @height.junction
+
   record(edit @links, event)
   if event is :closed(_) { @awaits_echo = false }
   if @is_exit { return none }
@@ -99,6 +138,8 @@ pub fn Sign.owes(self, neighbor: Junction) -> Bool {
 
 // Heights only ever rise, so keeping the highest makes a late or repeated message harmless.
 fn record(edit links: Map<Junction, Link>, event: Event) {
+  claim is_recorded(old links, event, links)
+
   match event {
     :announced(height) => {
       edit link = links[height.junction]

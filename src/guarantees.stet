@@ -1,0 +1,57 @@
+// What's proved of a whole mine's signs, for every map, set of closures and order of messages.
+import ./heights { Junction }
+import ./networks { Network }
+
+// Whether there's a passage between these that neither of its signs has seen close.
+spec fn is_open(network: Network, from: Junction, to: Junction) -> Bool {
+  from < network.signs.size
+    and to < network.signs.size
+    and network.signs[from].links.has(to)
+    and not network.signs[from].knows_closed(to)
+    and not network.signs[to].knows_closed(from)
+}
+
+// No sign has anything left to announce, and each closure has been noticed at both of its ends.
+spec fn is_settled(network: Network) -> Bool {
+  every junction, sign in network.signs {
+    every neighbor, link in sign.links {
+      not sign.owes(neighbor) and (link.is_closed or is_open(network, junction, neighbor))
+    }
+  }
+}
+
+// Whether someone who follows the arrows gets to an exit within so many passages, all of them open.
+spec fn leads_out(network: Network, from: Junction, passages: Int) -> Bool {
+  decreases passages
+
+  if from >= network.signs.size { return false }
+  match network.signs[from].display() {
+    :exit => true
+    :shelter => false
+    :arrow(to) =>
+      passages > 0 and is_open(network, from, to) and leads_out(network, to, passages - 1)
+  }
+}
+
+spec fn signs_below(network: Network, junction: Junction) -> Int {
+  claim 0 <= result <= network.signs.size
+
+  own = network.signs.get(junction) else return 0
+  network.signs.count(sign => sign.height < own.height)
+}
+
+// Once messages settle, each arrow leads to a lower sign, so a walk can't circle, and can only stop
+// at an exit.
+pub proof fn arrows_descend(network: Network, from: Junction, passages: Int) {
+  require is_settled(network) and from < network.signs.size
+  require not network.signs[from].height.is_cut_off and passages >= signs_below(network, from)
+  claim leads_out(network, from, passages)
+  decreases passages
+
+  if network.signs[from].display() is :arrow(to) {
+    prove is_open(network, from, to)
+    prove network.signs[to].height < network.signs[from].height
+    prove signs_below(network, to) < signs_below(network, from)
+    arrows_descend(network, to, passages - 1)
+  }
+}
