@@ -46,6 +46,12 @@ pub type Reason =
 
 pub data Raise { reason: Reason, height: Height }
 
+pub spec fn Height.is_in(self, search: Search) -> Bool { not @is_cut_off and @search == search }
+
+pub spec fn Height.is_outward(self) -> Bool {
+  not @is_cut_off and not @is_reflected and @search > survey
+}
+
 // Decides whether a sign that isn't an exit raises itself. `around` has the heights that it has
 // heard through its open passages. `awaits_echo` says that it has sent a search outward, and that
 // none of its passages has closed since.

@@ -50,19 +50,67 @@ pub fn Mine.connect(edit self, a: Junction, b: Junction) {
 // For each junction, the fewest open passages that lead to an exit, or none if it has no way out.
 pub fn Mine.distances(self, closed: Set<Passage>) -> List<Int?> {
   claim result.size == @places.size
-
-  var distances: List<Int?> = List.filled(@places.size, none), queue = Deque<(Junction, Int)>()
-  for junction, place in @places {
-    if place.is_exit { queue.push_back((junction, 0)) }
+  claim every junction, place in @places {
+    if place.is_exit { result[junction] is not none }
   }
 
-  while queue.pop_front() is some((junction, distance)) {
-    if distances[junction] is not none { continue }
-    distances[junction] = distance
-    for neighbor in @open_neighbors(junction, closed) { queue.push_back((neighbor, distance + 1)) }
+  claim every junction, distance in result {
+    distance is none or @has_spread(junction, closed, result)
+  }
+
+  var distances = @places.map(place => if place.is_exit { some(0) } else { none })
+  var queue = List<Junction>(), done: Size = 0
+  for junction, distance in distances {
+    if distance is not none { queue.push(junction) }
+  }
+
+  while queue.get(done) is some(junction) {
+    invariant distances.size == @places.size and done <= queue.size
+    invariant every at, place in @places {
+      if place.is_exit { distances[at] is not none }
+    }
+
+    invariant every at, known in distances { known is none or queue.has(at) }
+    invariant every turn in 0..done { @has_spread(queue[turn], closed, distances) }
+
+    distance = distances[junction] else panic("a junction is measured as it joins the queue")
+    reach(@open_neighbors(junction, closed), distance + 1, edit distances, edit queue)
+    done += 1
   }
 
   distances
+}
+
+// Whether each of a junction's open neighbors has a distance.
+pub spec fn Mine.has_spread(
+  self,
+  junction: Junction,
+  closed: Set<Passage>,
+  distances: [Int?],
+) -> Bool {
+  junction < @places.size and every neighbor in @places[junction].neighbors {
+    closed.has(Passage(junction, neighbor))
+      or (neighbor < distances.size and distances[neighbor] is not none)
+  }
+}
+
+// Gives this distance to those of the junctions that have none yet, and queues them.
+fn reach(junctions: [Junction], distance: Int, edit distances: [Int?], edit queue: List<Junction>) {
+  claim (old queue).is_prefix_of(queue)
+  claim every junction in junctions {
+    junction < distances.size and distances[junction] is not none
+  }
+
+  claim every at, known in distances {
+    known == (old distances)[at] or (known is not none and queue.has(at))
+  }
+
+  for junction in junctions {
+    if distances[junction] is none {
+      distances[junction] = distance
+      queue.push(junction)
+    }
+  }
 }
 
 // Splits these junctions into groups that can reach one another by open passages.

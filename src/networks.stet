@@ -1,8 +1,8 @@
 // All the signs of a mine, and the three things that can happen to one. When they happen, in what
 // order and how often is up to the caller.
-part proofs/networks
+part proofs/networks, proofs/searches
 
-import ./heights { Height, Junction, Reason }
+import ./heights { Height, Junction, Reason, Search, survey }
 import ./mines { Mine, Place }
 import ./signs { Event, Sign }
 
@@ -11,6 +11,7 @@ pub type Network {
   held: Set<Height>,  // every height that a sign has had
 }
   claim is_truthful(@signs, @held)
+  claim searches_are_sound(@signs, @held)
 
 // All that a sign believes about a neighbor was once true, and heights have only risen since.
 pub spec fn is_truthful(all: [Sign], held: Set<Height>) -> Bool {
@@ -66,8 +67,13 @@ pub fn Network.is_possible(self, junction: Junction, event: Event) -> Bool {
 pub fn Network.handle(edit self, junction: Junction, event: Event) -> Reason? {
   require @is_possible(junction, event)
 
-  reason = try @signs[junction].handle(event)
-  @held.add(@signs[junction].height)
+  spec before = @signs
+  spec held_before = @held
+  reason = @signs[junction].handle(event)
+  if reason is not none { @held.add(@signs[junction].height) }
+
+  spec step = Step { before, held_before, at: junction, event, after: @signs, held: @held }
+  proof searches_stay_sound(step)
   reason
 }
 

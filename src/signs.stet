@@ -66,6 +66,55 @@ pub spec fn is_recorded(
   }
 }
 
+// What a sign must have heard, to rise from this height. `awaited_echo` says that it had sent a
+// search outward, and has lost no passage since.
+pub spec fn Sign.has_grounds(self, former: Height, awaited_echo: Bool) -> Bool {
+  search = @height.search
+  is_surrounded = awaited_echo and every _, link in @links {
+    link.is_closed or (link.heard.is_in(search) and link.heard >= former)
+  }
+
+  if @height.is_cut_off {
+    not @awaits_echo
+      and search == former.search
+      and ((every _, link in @links { link.is_closed })
+        or (any _, link in @links { link.heard.is_cut_off })
+        or (is_surrounded and search.origin == former.junction))
+  } else if @height.is_reflected {
+    not @awaits_echo
+      and if search == former.search {
+        is_surrounded
+      } else {
+        (every _, link in @links { link.is_closed or link.heard.is_in(search) })
+          or any _, link in @links { link.heard.is_in(search) and link.heard.is_reflected }
+      }
+  } else {
+    @awaits_echo
+      and search > former.search
+      and ((search.origin == former.junction and @height.offset == 0) or any _, link in @links {
+        link.heard.is_in(search)
+          and not link.heard.is_reflected
+          and link.heard.offset > @height.offset
+      })
+  }
+}
+
+// All that the proofs about a network need to know of how a sign handles an event.
+pub spec fn is_step(before: Sign, event: Event, after: Sign) -> Bool {
+  awaited_echo = before.awaits_echo and event is not :closed(_)
+  is_recorded(before.links, event, after.links)
+    and after.is_exit == before.is_exit
+    and if after.height == before.height {
+      after.awaits_echo == awaited_echo
+    } else {
+      not before.is_exit
+        and not before.height.is_cut_off
+        and after.height > before.height
+        and after.height.junction == before.height.junction
+        and after.has_grounds(before.height, awaited_echo)
+    }
+}
+
 // Installs a sign that already knows its neighbors' heights, as they know its own.
 pub fn Sign.new(is_exit: Bool, height: Height, neighbors: [Height]) -> Sign {
   claim result.is_exit == is_exit and result.height == height and not result.awaits_echo
@@ -111,8 +160,7 @@ pub fn Sign.handle(edit self, event: Event) -> Reason? {
     @knows_closed(neighbor) == ((old self).knows_closed(neighbor) or event == :closed(neighbor))
   }
 
-  claim is_recorded(old @links, event, @links)
-  claim @is_exit == old @is_exit and @height.junction == old @height.junction
+  claim is_step(old self, event, self)
 
   record(edit @links, event)
   if event is :closed(_) { @awaits_echo = false }

@@ -1,0 +1,312 @@
+// Why a search that comes back from every direction has been everywhere that it could go.
+//
+// A sign that joins a search stands below the one that it heard it from, its parent, and so gives
+// that one a downhill passage. The parent can't reflect until the child has, unless the passage
+// between them closes, and then the parent no longer awaits the echo. So when the origin is
+// surrounded, every other sign that joined has reflected, and did so with all its neighbors joined.
+part of networks
+
+spec fn has_joined(held: Set<Height>, junction: Junction, search: Search) -> Bool {
+  any height in held { height.junction == junction and height.is_in(search) }
+}
+
+spec fn has_reflected(held: Set<Height>, junction: Junction, search: Search) -> Bool {
+  any height in held {
+    height.junction == junction and height.is_in(search) and height.is_reflected
+  }
+}
+
+spec fn sees_open(all: [Sign], junction: Junction, neighbor: Junction) -> Bool {
+  junction < all.size and all[junction].links.get(neighbor) is some(link) and not link.is_closed
+}
+
+spec fn heard_of(all: [Sign], junction: Junction, neighbor: Junction) -> Height? {
+  if junction < all.size and all[junction].links.get(neighbor) is some(link) {
+    link.heard
+  } else {
+    none
+  }
+}
+
+spec fn sees_in(all: [Sign], junction: Junction, neighbor: Junction, search: Search) -> Bool {
+  heard_of(all, junction, neighbor) is some(heard) and heard.is_in(search)
+}
+
+// Exits join no search, and any other sign joins each one once at most, no higher than its origin.
+spec fn is_orderly(all: [Sign], held: Set<Height>) -> Bool {
+  (every sign in all {
+    (if sign.is_exit { sign.height.is_in(survey) })
+      and if sign.awaits_echo { sign.height.is_outward() }
+  })
+    and (every height in held {
+      height.search >= survey and if height.is_outward() { height.offset <= 0 }
+    })
+    and every a in held {
+      every b in held {
+        if a.is_outward() and b.is_outward() and a.junction == b.junction and a.search == b.search {
+          a == b
+        }
+      }
+    }
+}
+
+// A sign that awaits an echo still has its passage to each neighbor that heard the search from it.
+spec fn keeps_listeners(all: [Sign]) -> Bool {
+  every junction, sign in all {
+    every neighbor: Junction {
+      if sign.awaits_echo and sees_in(all, neighbor, junction, sign.height.search) {
+        sees_open(all, junction, neighbor)
+      }
+    }
+  }
+}
+
+// A search spreads no further from a sign that has reflected it.
+spec fn stops_at_reflections(all: [Sign], held: Set<Height>) -> Bool {
+  every height in held {
+    every neighbor: Junction {
+      if height.is_reflected
+          and not height.is_cut_off
+          and (sees_open(all, height.junction, neighbor)
+            or sees_in(all, neighbor, height.junction, height.search)) {
+        has_joined(held, neighbor, height.search)
+      }
+    }
+  }
+}
+
+spec fn is_pending(held: Set<Height>, height: Height) -> Bool {
+  held.has(height)
+    and height.is_outward()
+    and not has_reflected(held, height.junction, height.search)
+}
+
+spec fn is_parent(all: [Sign], held: Set<Height>, parent: Height, child: Height) -> Bool {
+  is_pending(held, parent)
+    and parent.search == child.search
+    and parent.offset > child.offset
+    and heard_of(all, child.junction, parent.junction) is some(heard)
+    and heard >= parent
+}
+
+spec fn has_parent(all: [Sign], held: Set<Height>, child: Height) -> Bool {
+  opaque
+
+  any parent in held { is_parent(all, held, parent, child) }
+}
+
+// Until a sign reflects a search, nor does its parent.
+spec fn parents_wait(all: [Sign], held: Set<Height>) -> Bool {
+  opaque
+
+  every child in held {
+    if is_pending(held, child) and child.junction != child.search.origin {
+      has_parent(all, held, child)
+    }
+  }
+}
+
+spec fn searches_are_sound(all: [Sign], held: Set<Height>) -> Bool {
+  is_orderly(all, held)
+    and keeps_listeners(all)
+    and stops_at_reflections(all, held)
+    and parents_wait(all, held)
+}
+
+// One event at one sign, with the state before and after it.
+spec data Step {
+  before: List<Sign>,
+  held_before: Set<Height>,
+  at: Junction,
+  event: Event,
+  after: List<Sign>,
+  held: Set<Height>,
+}
+
+spec fn Step.is_valid(self) -> Bool {
+  @at < @before.size
+    and @after.size == @before.size
+    and (every junction in 0..@after.size {
+      junction == @at or identical(@after[junction], @before[junction])
+    })
+    and signs.is_step(@before[@at], @event, @after[@at])
+    and (every height: Height {
+      @held.has(height) == (@held_before.has(height) or height == @after[@at].height)
+    })
+    and (if @event is :announced(height) {
+      @held_before.has(height) and sees_open(@before, height.junction, @at)
+    })
+    and is_truthful(@before, @held_before)
+    and searches_are_sound(@before, @held_before)
+}
+
+proof fn what_changes(step: Step) {
+  require step.is_valid()
+  claim every a: Junction {
+    every b: Junction {
+      sees_open(step.after, a, b)
+        == (sees_open(step.before, a, b) and not (a == step.at and step.event == :closed(b)))
+    }
+  }
+
+  claim every a: Junction {
+    every b: Junction {
+      heard_of(step.after, a, b) == heard_of(step.before, a, b)
+        or (a == step.at
+          and step.event is :announced(height)
+          and height.junction == b
+          and heard_of(step.after, a, b) == height
+          and heard_of(step.before, a, b) is some(former)
+          and former < height)
+    }
+  }
+
+  claim every _, link in step.after[step.at].links { step.held_before.has(link.heard) }
+}
+
+proof fn stays_orderly(step: Step) {
+  require step.is_valid()
+  claim is_orderly(step.after, step.held)
+}
+
+proof fn still_keeps_listeners(step: Step) {
+  require step.is_valid()
+  claim keeps_listeners(step.after)
+
+  what_changes(step)
+}
+
+// A sign can't first learn of a search from a neighbor that has reflected it.
+proof fn news_is_not_reflected(step: Step, neighbor: Junction, search: Search) {
+  require step.is_valid() and sees_in(step.after, step.at, neighbor, search)
+  require not step.before[step.at].height.is_cut_off and search > step.before[step.at].height.search
+  claim not has_reflected(step.held_before, neighbor, search)
+
+  what_changes(step)
+  prove not has_joined(step.held_before, step.at, search)
+  prove sees_open(step.before, neighbor, step.at) or sees_in(step.before, step.at, neighbor, search)
+}
+
+proof fn reflection_has_no_way_on(step: Step, height: Height, neighbor: Junction) {
+  require step.is_valid()
+    and step.held.has(height)
+    and height.is_reflected
+    and not height.is_cut_off
+  require sees_open(step.after, height.junction, neighbor)
+    or sees_in(step.after, neighbor, height.junction, height.search)
+  claim has_joined(step.held_before, neighbor, height.search)
+
+  what_changes(step)
+  sign = step.after[step.at]
+  if step.held_before.has(height) {
+    prove sees_open(step.before, height.junction, neighbor)
+      or sees_in(step.before, neighbor, height.junction, height.search)
+  } else {
+    prove height == sign.height and height != step.before[step.at].height
+    if height.search != step.before[step.at].height.search {
+      prove every other, link in sign.links {
+        if link.heard.is_in(height.search) { not link.heard.is_reflected }
+      } by {
+        news_is_not_reflected(step, other, height.search)
+      }
+    }
+
+    prove sees_open(step.after, step.at, neighbor)
+    prove sign.links[neighbor].heard.is_in(height.search)
+  }
+}
+
+// Whether this step's sign has its search back from all around, and so stops awaiting it.
+spec fn Step.ends_wait(self) -> Bool {
+  @at < @before.size
+    and @at < @after.size
+    and @before[@at].awaits_echo
+    and @event is not :closed(_)
+    and every _, link in @after[@at].links {
+      link.is_closed
+        or (link.heard.is_in(@before[@at].height.search) and link.heard >= @before[@at].height)
+    }
+}
+
+proof fn children_have_reflected(step: Step, parent: Height, child: Height) {
+  require step.is_valid() and step.ends_wait()
+  require is_pending(step.held_before, child) and child.search == step.before[step.at].height.search
+  require is_parent(step.before, step.held_before, parent, child)
+  claim parent.junction != step.at
+
+  what_changes(step)
+  if parent.junction == step.at {
+    prove parent == step.before[step.at].height
+    prove sees_in(step.before, child.junction, step.at, child.search)
+    prove sees_open(step.after, step.at, child.junction)
+    heard = step.after[step.at].links[child.junction].heard
+    prove step.held_before.has(heard) and heard.junction == child.junction
+    prove heard.is_in(child.search) and heard > child
+    prove heard.is_reflected
+  }
+}
+
+proof fn parent_still_waits(step: Step, child: Height) {
+  require step.is_valid() and is_pending(step.held, child) and child.junction != child.search.origin
+  claim has_parent(step.after, step.held, child)
+
+  what_changes(step)
+  sign = step.after[step.at]
+  if step.held_before.has(child) {
+    prove is_pending(step.held_before, child)
+    prove has_parent(step.before, step.held_before, child)
+    prove every parent in step.held_before {
+      if is_parent(step.before, step.held_before, parent, child) {
+        is_parent(step.after, step.held, parent, child)
+      }
+    } by {
+      if has_reflected(step.held, parent.junction, parent.search) {
+        prove parent.junction == step.at
+          and sign.height.is_in(parent.search)
+          and sign.height.is_reflected
+        prove sign.height != step.before[step.at].height
+        prove parent.search == step.before[step.at].height.search
+        children_have_reflected(step, parent, child)
+      }
+    }
+  } else {
+    prove child == sign.height and child != step.before[step.at].height
+    prove every neighbor, link in sign.links {
+      if link.heard.is_in(child.search)
+          and not link.heard.is_reflected
+          and link.heard.offset > child.offset {
+        is_parent(step.after, step.held, link.heard, child)
+      }
+    } by {
+      news_is_not_reflected(step, neighbor, child.search)
+    }
+  }
+}
+
+proof fn searches_stay_sound(step: Step) {
+  require step.is_valid()
+  claim searches_are_sound(step.after, step.held)
+
+  stays_orderly(step)
+  still_keeps_listeners(step)
+  prove every height in step.held {
+    every neighbor: Junction {
+      if height.is_reflected
+          and not height.is_cut_off
+          and (sees_open(step.after, height.junction, neighbor)
+            or sees_in(step.after, neighbor, height.junction, height.search)) {
+        has_joined(step.held, neighbor, height.search)
+      }
+    }
+  } by {
+    reflection_has_no_way_on(step, height, neighbor)
+  }
+
+  prove every child in step.held {
+    if is_pending(step.held, child) and child.junction != child.search.origin {
+      has_parent(step.after, step.held, child)
+    }
+  } by {
+    parent_still_waits(step, child)
+  }
+}
