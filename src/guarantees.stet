@@ -1,6 +1,5 @@
 // What's proved of a whole mine's signs, for every map, set of closures and order of messages.
-import ./heights { Junction }
-import ./networks { Network }
+part of networks
 
 // Whether there's a passage between these that neither of its signs has seen close.
 spec fn is_open(network: Network, from: Junction, to: Junction) -> Bool {
@@ -33,6 +32,54 @@ spec fn leads_out(network: Network, from: Junction, passages: Int) -> Bool {
   }
 }
 
+// A list of junctions, joined by open passages, that ends at an exit.
+spec fn is_way_out(network: Network, route: [Junction]) -> Bool {
+  route.last() is some(end)
+    and end < network.signs.size
+    and network.signs[end].is_exit
+    and every at in 1..route.size { is_open(network, route[at - 1], route[at]) }
+}
+
+// Nobody is told to shelter while they have a way out, even for a moment.
+pub proof fn no_needless_shelter(network: Network, route: [Junction]) {
+  require is_way_out(network, route)
+  claim route[0] < network.signs.size and network.signs[route[0]].display() is not :shelter
+
+  way_out_is_unsealed(network, route, 0)
+}
+
+// Once messages settle, following the arrows from any junction that has a way out reaches an exit.
+pub proof fn settled_arrows_lead_out(network: Network, route: [Junction]) {
+  require is_settled(network) and is_way_out(network, route)
+  claim leads_out(network, route[0], network.signs.size)
+
+  way_out_is_unsealed(network, route, 0)
+  arrows_descend(network, route[0], network.signs.size)
+}
+
+// Once messages settle, anyone whom the arrows don't lead out is told to shelter.
+pub proof fn the_rest_shelter(network: Network, junction: Junction) {
+  require is_settled(network) and junction < network.signs.size
+  claim leads_out(network, junction, network.signs.size)
+    or network.signs[junction].display() is :shelter
+
+  if not network.signs[junction].height.is_cut_off {
+    arrows_descend(network, junction, network.signs.size)
+  }
+}
+
+proof fn way_out_is_unsealed(network: Network, route: [Junction], at: Int) {
+  require is_way_out(network, route) and 0 <= at < route.size
+  claim route[at] < network.signs.size and not network.sealed.has(route[at])
+  decreases route.size - at
+
+  if at + 1 < route.size {
+    way_out_is_unsealed(network, route, at + 1)
+    prove is_open(network, route[at], route[at + 1])
+    prove sees_open(network.signs, route[at], route[at + 1])
+  }
+}
+
 spec fn signs_below(network: Network, junction: Junction) -> Int {
   claim 0 <= result <= network.signs.size
 
@@ -42,7 +89,7 @@ spec fn signs_below(network: Network, junction: Junction) -> Int {
 
 // Once messages settle, each arrow leads to a lower sign, so a walk can't circle, and can only stop
 // at an exit.
-pub proof fn arrows_descend(network: Network, from: Junction, passages: Int) {
+proof fn arrows_descend(network: Network, from: Junction, passages: Int) {
   require is_settled(network) and from < network.signs.size
   require not network.signs[from].height.is_cut_off and passages >= signs_below(network, from)
   claim leads_out(network, from, passages)

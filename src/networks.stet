@@ -1,6 +1,6 @@
 // All the signs of a mine, and the three things that can happen to one. When they happen, in what
 // order and how often is up to the caller.
-part proofs/networks, proofs/searches
+part guarantees, proofs/networks, proofs/searches, proofs/cutoffs
 
 import ./heights { Height, Junction, Reason, Search, survey }
 import ./mines { Mine, Place }
@@ -8,10 +8,12 @@ import ./signs { Event, Sign }
 
 pub type Network {
   pub readonly signs: List<Sign>,
-  held: Set<Height>,  // every height that a sign has had
+  held: Set<Height>,                     // every height that a sign has had
+  sealed: ProofOnly<SpecSet<Junction>>,  // the junctions that are known to have no way out
 }
   claim is_truthful(@signs, @held)
   claim searches_are_sound(@signs, @held)
+  claim cutoffs_are_real(@signs, @sealed)
 
 // All that a sign believes about a neighbor was once true, and heights have only risen since.
 pub spec fn is_truthful(all: [Sign], held: Set<Height>) -> Bool {
@@ -46,7 +48,8 @@ pub fn Network.new(mine: Mine) -> Network {
 
   held = Set.of(surveyed)
   proof starts_truthful(mine, installed, surveyed, held)
-  Network { signs: installed, held }
+  proof starts_sealed(mine, installed, surveyed, unreached(distances))
+  Network { signs: installed, held, sealed: proof_only(unreached(distances)) }
 }
 
 // All that the signs ask of the cables: that they don't make up a message, and don't deliver a
@@ -73,7 +76,10 @@ pub fn Network.handle(edit self, junction: Junction, event: Event) -> Reason? {
   if reason is not none { @held.add(@signs[junction].height) }
 
   spec step = Step { before, held_before, at: junction, event, after: @signs, held: @held }
+  proof stays_truthful(step)
   proof searches_stay_sound(step)
+  proof cutoffs_stay_real(step, @sealed)
+  @sealed = proof_only(step.seal(@sealed))
   reason
 }
 

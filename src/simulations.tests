@@ -52,6 +52,15 @@ test "a loop of chambers that's cut off goes to shelter" {
   expect cut.raises().has((2, :find_cutoff))
 }
 
+// Junction 1's search finds a way out through 3, while 4 reflects it. If 2 passed that reflection
+// back after losing its passage to 3, then 1 would shelter, although 4 still leads to 3.
+test "a closure in the middle of a search raises no false alarm" {
+  map = "passage 0 1 2 3 4 2\npassage 3 5 6 7 8\nexit 0 8\n"
+  detour = run(study_of("{map}close 0 1 at 0\nclose 2 3 at 3"))
+  expect detour.raises()[3..5] == [(4, :reflect_search), (2, :start_search)]
+  expect detour.displays[1..5] == [:arrow(2), :arrow(4), :arrow(5), :arrow(3)]
+}
+
 test "each end notices a closure after its own lag" {
   late = run(study_of("passage 0 1 2\nexit 0 2\nclose 1 0 at 5 noticed after 30 2"))
   expect late.entries.map(entry => entry.time) == [5, 7, 35]

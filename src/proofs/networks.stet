@@ -35,3 +35,8 @@ proof fn starts_truthful(mine: Mine, all: [Sign], surveyed: [Height], held: Set<
     prove all[neighbor].links.has(junction)
   }
 }
+
+proof fn stays_truthful(step: Step) {
+  require step.is_valid()
+  claim is_truthful(step.after, step.held)
+}

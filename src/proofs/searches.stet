@@ -136,6 +136,9 @@ spec fn Step.is_valid(self) -> Bool {
     and (if @event is :announced(height) {
       @held_before.has(height) and sees_open(@before, height.junction, @at)
     })
+    and (if @event is :acknowledged(neighbor, height) {
+      heard_of(@before, neighbor, @at) is some(heard) and height <= heard
+    })
     and is_truthful(@before, @held_before)
     and searches_are_sound(@before, @held_before)
 }
@@ -167,6 +170,10 @@ proof fn what_changes(step: Step) {
 proof fn stays_orderly(step: Step) {
   require step.is_valid()
   claim is_orderly(step.after, step.held)
+
+  sign = step.after[step.at]
+  prove every _, link in sign.links { step.held_before.has(link.heard) } by { what_changes(step) }
+  prove if sign.height.is_outward() { sign.height.offset <= 0 }
 }
 
 proof fn still_keeps_listeners(step: Step) {
