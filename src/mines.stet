@@ -65,7 +65,6 @@ pub fn Mine.distances(self, closed: Set<Passage>) -> List<Int?> {
   }
 
   while queue.get(done) is some(junction) {
-    invariant distances.size == @places.size and done <= queue.size
     invariant every at, place in @places {
       if place.is_exit { distances[at] is not none }
     }

@@ -1,6 +1,6 @@
 // All the signs of a mine, and the three things that can happen to one. When they happen, in what
 // order and how often is up to the caller.
-part guarantees, proofs/networks, proofs/searches, proofs/cutoffs
+part guarantees, proofs/networks, proofs/searches, proofs/cutoffs, proofs/arrows
 
 import ./heights { Height, Junction, Reason, Search, survey }
 import ./mines { Mine, Place }

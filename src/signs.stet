@@ -36,85 +36,6 @@ pub spec fn Sign.knows_closed(self, neighbor: Junction) -> Bool {
   @links.get(neighbor) is some(link) and link.is_closed
 }
 
-// What a sign knows of the passage to a neighbor, once it has recorded an event.
-pub spec fn Link.after(self, neighbor: Junction, event: Event) -> Link {
-  match event {
-    :announced(height) if height.junction == neighbor and height > @heard => Link {
-      ..self,
-      heard: height,
-    }
-    :acknowledged(from, height) if from == neighbor and height > @acknowledged => Link {
-      ..self,
-      acknowledged: height,
-    }
-    :closed(to) if to == neighbor => Link { ..self, is_closed: true }
-    else => self
-  }
-}
-
-pub spec fn is_recorded(
-  before: Map<Junction, Link>,
-  event: Event,
-  after: Map<Junction, Link>,
-) -> Bool {
-  every neighbor: Junction {
-    if before.get(neighbor) is some(link) {
-      after.get(neighbor) == link.after(neighbor, event)
-    } else {
-      not after.has(neighbor)
-    }
-  }
-}
-
-// What a sign must have heard, to rise from this height. `awaited_echo` says that it had sent a
-// search outward, and has lost no passage since.
-pub spec fn Sign.has_grounds(self, former: Height, awaited_echo: Bool) -> Bool {
-  search = @height.search
-  is_surrounded = awaited_echo and every _, link in @links {
-    link.is_closed or (link.heard.is_in(search) and link.heard >= former)
-  }
-
-  if @height.is_cut_off {
-    not @awaits_echo
-      and search == former.search
-      and ((every _, link in @links { link.is_closed })
-        or (any _, link in @links { link.heard.is_cut_off })
-        or (is_surrounded and search.origin == former.junction))
-  } else if @height.is_reflected {
-    not @awaits_echo
-      and if search == former.search {
-        is_surrounded
-      } else {
-        (every _, link in @links { link.is_closed or link.heard.is_in(search) })
-          or any _, link in @links { link.heard.is_in(search) and link.heard.is_reflected }
-      }
-  } else {
-    @awaits_echo
-      and search > former.search
-      and ((search.origin == former.junction and @height.offset == 0) or any _, link in @links {
-        link.heard.is_in(search)
-          and not link.heard.is_reflected
-          and link.heard.offset > @height.offset
-      })
-  }
-}
-
-// All that the proofs about a network need to know of how a sign handles an event.
-pub spec fn is_step(before: Sign, event: Event, after: Sign) -> Bool {
-  awaited_echo = before.awaits_echo and event is not :closed(_)
-  is_recorded(before.links, event, after.links)
-    and after.is_exit == before.is_exit
-    and if after.height == before.height {
-      after.awaits_echo == awaited_echo
-    } else {
-      not before.is_exit
-        and not before.height.is_cut_off
-        and after.height > before.height
-        and after.height.junction == before.height.junction
-        and after.has_grounds(before.height, awaited_echo)
-    }
-}
-
 // Installs a sign that already knows its neighbors' heights, as they know its own.
 pub fn Sign.new(is_exit: Bool, height: Height, neighbors: [Height]) -> Sign {
   claim result.is_exit == is_exit and result.height == height and not result.awaits_echo
@@ -213,4 +134,83 @@ fn open_heights(links: Map<Junction, Link>) -> List<Height> {
   }
 
   around
+}
+
+// What a sign knows of the passage to a neighbor, once it has recorded an event.
+pub spec fn Link.after(self, neighbor: Junction, event: Event) -> Link {
+  match event {
+    :announced(height) if height.junction == neighbor and height > @heard => Link {
+      ..self,
+      heard: height,
+    }
+    :acknowledged(from, height) if from == neighbor and height > @acknowledged => Link {
+      ..self,
+      acknowledged: height,
+    }
+    :closed(to) if to == neighbor => Link { ..self, is_closed: true }
+    else => self
+  }
+}
+
+pub spec fn is_recorded(
+  before: Map<Junction, Link>,
+  event: Event,
+  after: Map<Junction, Link>,
+) -> Bool {
+  every neighbor: Junction {
+    if before.get(neighbor) is some(link) {
+      after.get(neighbor) == link.after(neighbor, event)
+    } else {
+      not after.has(neighbor)
+    }
+  }
+}
+
+// What a sign must have heard, to rise from this height. `awaited_echo` says that it had sent a
+// search outward, and has lost no passage since.
+pub spec fn Sign.has_grounds(self, former: Height, awaited_echo: Bool) -> Bool {
+  search = @height.search
+  is_surrounded = awaited_echo and every _, link in @links {
+    link.is_closed or (link.heard.is_in(search) and link.heard >= former)
+  }
+
+  if @height.is_cut_off {
+    not @awaits_echo
+      and search == former.search
+      and ((every _, link in @links { link.is_closed })
+        or (any _, link in @links { link.heard.is_cut_off })
+        or (is_surrounded and search.origin == former.junction))
+  } else if @height.is_reflected {
+    not @awaits_echo
+      and if search == former.search {
+        is_surrounded
+      } else {
+        (every _, link in @links { link.is_closed or link.heard.is_in(search) })
+          or any _, link in @links { link.heard.is_in(search) and link.heard.is_reflected }
+      }
+  } else {
+    @awaits_echo
+      and search > former.search
+      and ((search.origin == former.junction and @height.offset == 0) or any _, link in @links {
+        link.heard.is_in(search)
+          and not link.heard.is_reflected
+          and link.heard.offset > @height.offset
+      })
+  }
+}
+
+// All that the proofs about a network need to know of how a sign handles an event.
+pub spec fn is_step(before: Sign, event: Event, after: Sign) -> Bool {
+  awaited_echo = before.awaits_echo and event is not :closed(_)
+  is_recorded(before.links, event, after.links)
+    and after.is_exit == before.is_exit
+    and if after.height == before.height {
+      after.awaits_echo == awaited_echo
+    } else {
+      not before.is_exit
+        and not before.height.is_cut_off
+        and after.height > before.height
+        and after.height.junction == before.height.junction
+        and after.has_grounds(before.height, awaited_echo)
+    }
 }

@@ -47,15 +47,6 @@ proof fn starts_sealed(mine: Mine, all: [Sign], surveyed: [Height], sealed: Spec
   }
 
   claim cutoffs_are_real(all, sealed)
-
-  prove every junction in 0..all.size {
-    every neighbor: Junction {
-      if sealed.has(junction) and sees_open(all, junction, neighbor) { sealed.has(neighbor) }
-    }
-  } by {
-    prove mine.places[junction].neighbors.has(neighbor)
-    prove mine.places[neighbor].neighbors.has(junction)
-  }
 }
 
 spec fn Step.completes_search(self) -> Bool {
@@ -115,9 +106,7 @@ proof fn search_went_everywhere(
   claim has_joined(step.held_before, neighbor, search)
 
   what_changes(step)
-  if junction == step.at {
-    prove step.after[step.at].links[neighbor].heard.is_in(search)
-  } else {
+  if junction != step.at {
     prove every height in step.held_before {
       if is_pending(step.held_before, height) and height.search == search {
         height.junction == step.at
@@ -127,7 +116,6 @@ proof fn search_went_everywhere(
     }
 
     prove has_reflected(step.held_before, junction, search)
-    prove sees_open(step.before, junction, neighbor)
   }
 }
 
@@ -135,12 +123,6 @@ proof fn no_exit_is_sealed(step: Step, sealed: SpecSet<Junction>, exit: Junction
   require step.is_valid() and is_sealed(step.before, sealed)
   require exit < step.after.size and step.after[exit].is_exit
   claim not step.seal(sealed).has(exit)
-
-  prove step.before[exit].is_exit and step.before[exit].height.is_in(survey)
-
-  if step.completes_search() {
-    prove not has_joined(step.held_before, exit, step.before[step.at].height.search)
-  }
 }
 
 proof fn stays_sealed(step: Step, sealed: SpecSet<Junction>) {
@@ -153,7 +135,6 @@ proof fn stays_sealed(step: Step, sealed: SpecSet<Junction>) {
     no_exit_is_sealed(step, sealed, junction)
   }
 
-  what_changes(step)
   prove every junction in 0..step.after.size {
     every neighbor: Junction {
       if step.seal(sealed).has(junction) and sees_open(step.after, junction, neighbor) {
@@ -161,7 +142,6 @@ proof fn stays_sealed(step: Step, sealed: SpecSet<Junction>) {
       }
     }
   } by {
-    prove sees_open(step.before, junction, neighbor) and neighbor < step.before.size
     if step.completes_search() and not sealed.has(junction) {
       search_went_everywhere(step, step.before[step.at].height.search, junction, neighbor)
     }

@@ -19,21 +19,72 @@ proof fn starts_truthful(mine: Mine, all: [Sign], surveyed: [Height], held: Set<
   require every at, sign in all { is_installed(sign, mine.places[at], at, surveyed) }
   require every height: Height { held.has(height) == surveyed.has(height) }
   claim is_truthful(all, held)
+}
 
-  prove every junction, sign in all {
-    every neighbor, link in sign.links {
-      neighbor < all.size
-        and neighbor != junction
-        and held.has(link.heard)
-        and all[neighbor].links.get(junction) is some(back)
-        and link.acknowledged <= back.heard
-    }
-  } by {
-    prove mine.places[junction].neighbors.has(neighbor)
-    prove neighbor < all.size and mine.places[neighbor].neighbors.has(junction)
-    prove is_installed(all[neighbor], mine.places[neighbor], neighbor, surveyed)
-    prove all[neighbor].links.has(junction)
+spec fn sees_open(all: [Sign], junction: Junction, neighbor: Junction) -> Bool {
+  junction < all.size and all[junction].links.get(neighbor) is some(link) and not link.is_closed
+}
+
+spec fn heard_of(all: [Sign], junction: Junction, neighbor: Junction) -> Height? {
+  if junction < all.size and all[junction].links.get(neighbor) is some(link) {
+    link.heard
+  } else {
+    none
   }
+}
+
+// One event at one sign, with the state before and after it.
+spec data Step {
+  before: List<Sign>,
+  held_before: Set<Height>,
+  at: Junction,
+  event: Event,
+  after: List<Sign>,
+  held: Set<Height>,
+}
+
+spec fn Step.is_valid(self) -> Bool {
+  @at < @before.size
+    and @after.size == @before.size
+    and (every junction in 0..@after.size {
+      junction == @at or identical(@after[junction], @before[junction])
+    })
+    and signs.is_step(@before[@at], @event, @after[@at])
+    and (every height: Height {
+      @held.has(height) == (@held_before.has(height) or height == @after[@at].height)
+    })
+    and (if @event is :announced(height) {
+      @held_before.has(height) and sees_open(@before, height.junction, @at)
+    })
+    and (if @event is :acknowledged(neighbor, height) {
+      heard_of(@before, neighbor, @at) is some(heard) and height <= heard
+    })
+    and is_truthful(@before, @held_before)
+    and searches_are_sound(@before, @held_before)
+}
+
+proof fn what_changes(step: Step) {
+  require step.is_valid()
+  claim every a: Junction {
+    every b: Junction {
+      sees_open(step.after, a, b)
+        == (sees_open(step.before, a, b) and not (a == step.at and step.event == :closed(b)))
+    }
+  }
+
+  claim every a: Junction {
+    every b: Junction {
+      heard_of(step.after, a, b) == heard_of(step.before, a, b)
+        or (a == step.at
+          and step.event is :announced(height)
+          and height.junction == b
+          and heard_of(step.after, a, b) == height
+          and heard_of(step.before, a, b) is some(former)
+          and former < height)
+    }
+  }
+
+  claim every _, link in step.after[step.at].links { step.held_before.has(link.heard) }
 }
 
 proof fn stays_truthful(step: Step) {

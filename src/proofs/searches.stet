@@ -16,18 +16,6 @@ spec fn has_reflected(held: Set<Height>, junction: Junction, search: Search) -> 
   }
 }
 
-spec fn sees_open(all: [Sign], junction: Junction, neighbor: Junction) -> Bool {
-  junction < all.size and all[junction].links.get(neighbor) is some(link) and not link.is_closed
-}
-
-spec fn heard_of(all: [Sign], junction: Junction, neighbor: Junction) -> Height? {
-  if junction < all.size and all[junction].links.get(neighbor) is some(link) {
-    link.heard
-  } else {
-    none
-  }
-}
-
 spec fn sees_in(all: [Sign], junction: Junction, neighbor: Junction, search: Search) -> Bool {
   heard_of(all, junction, neighbor) is some(heard) and heard.is_in(search)
 }
@@ -113,60 +101,6 @@ spec fn searches_are_sound(all: [Sign], held: Set<Height>) -> Bool {
     and parents_wait(all, held)
 }
 
-// One event at one sign, with the state before and after it.
-spec data Step {
-  before: List<Sign>,
-  held_before: Set<Height>,
-  at: Junction,
-  event: Event,
-  after: List<Sign>,
-  held: Set<Height>,
-}
-
-spec fn Step.is_valid(self) -> Bool {
-  @at < @before.size
-    and @after.size == @before.size
-    and (every junction in 0..@after.size {
-      junction == @at or identical(@after[junction], @before[junction])
-    })
-    and signs.is_step(@before[@at], @event, @after[@at])
-    and (every height: Height {
-      @held.has(height) == (@held_before.has(height) or height == @after[@at].height)
-    })
-    and (if @event is :announced(height) {
-      @held_before.has(height) and sees_open(@before, height.junction, @at)
-    })
-    and (if @event is :acknowledged(neighbor, height) {
-      heard_of(@before, neighbor, @at) is some(heard) and height <= heard
-    })
-    and is_truthful(@before, @held_before)
-    and searches_are_sound(@before, @held_before)
-}
-
-proof fn what_changes(step: Step) {
-  require step.is_valid()
-  claim every a: Junction {
-    every b: Junction {
-      sees_open(step.after, a, b)
-        == (sees_open(step.before, a, b) and not (a == step.at and step.event == :closed(b)))
-    }
-  }
-
-  claim every a: Junction {
-    every b: Junction {
-      heard_of(step.after, a, b) == heard_of(step.before, a, b)
-        or (a == step.at
-          and step.event is :announced(height)
-          and height.junction == b
-          and heard_of(step.after, a, b) == height
-          and heard_of(step.before, a, b) is some(former)
-          and former < height)
-    }
-  }
-
-  claim every _, link in step.after[step.at].links { step.held_before.has(link.heard) }
-}
-
 proof fn stays_orderly(step: Step) {
   require step.is_valid()
   claim is_orderly(step.after, step.held)
@@ -191,7 +125,6 @@ proof fn news_is_not_reflected(step: Step, neighbor: Junction, search: Search) {
 
   what_changes(step)
   prove not has_joined(step.held_before, step.at, search)
-  prove sees_open(step.before, neighbor, step.at) or sees_in(step.before, step.at, neighbor, search)
 }
 
 proof fn reflection_has_no_way_on(step: Step, height: Height, neighbor: Junction) {
@@ -205,10 +138,7 @@ proof fn reflection_has_no_way_on(step: Step, height: Height, neighbor: Junction
 
   what_changes(step)
   sign = step.after[step.at]
-  if step.held_before.has(height) {
-    prove sees_open(step.before, height.junction, neighbor)
-      or sees_in(step.before, neighbor, height.junction, height.search)
-  } else {
+  if not step.held_before.has(height) {
     prove height == sign.height and height != step.before[step.at].height
     if height.search != step.before[step.at].height.search {
       prove every other, link in sign.links {
@@ -219,7 +149,6 @@ proof fn reflection_has_no_way_on(step: Step, height: Height, neighbor: Junction
     }
 
     prove sees_open(step.after, step.at, neighbor)
-    prove sign.links[neighbor].heard.is_in(height.search)
   }
 }
 
@@ -245,7 +174,6 @@ proof fn children_have_reflected(step: Step, parent: Height, child: Height) {
   if parent.junction == step.at {
     prove parent == step.before[step.at].height
     prove sees_in(step.before, child.junction, step.at, child.search)
-    prove sees_open(step.after, step.at, child.junction)
     heard = step.after[step.at].links[child.junction].heard
     prove step.held_before.has(heard) and heard.junction == child.junction
     prove heard.is_in(child.search) and heard > child
