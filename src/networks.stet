@@ -35,6 +35,16 @@ pub spec fn is_truthful(all: [Sign], held: Set<Height>) -> Bool {
 
 // Installs the signs, each as high as it is far from an exit.
 pub fn Network.new(mine: Mine) -> Network {
+  // The signs have exactly the map's exits and passages, all of them open.
+  claim result.signs.size == mine.places.size
+  claim every junction, sign in result.signs {
+    sign.is_exit == mine.places[junction].is_exit
+      and (every neighbor in mine.places[junction].neighbors { sign.links.has(neighbor) })
+      and every neighbor, link in sign.links {
+        mine.places[junction].neighbors.has(neighbor) and not link.is_closed
+      }
+  }
+
   distances = mine.distances(Set())
   surveyed = List.filled_by(distances.size, at => heights.surveyed(at, distances[at]))
   var installed = List<Sign>()
@@ -69,6 +79,16 @@ pub fn Network.is_possible(self, junction: Junction, event: Event) -> Bool {
 // Returns why the sign at this junction raised itself, if it did.
 pub fn Network.handle(edit self, junction: Junction, event: Event) -> Reason? {
   require @is_possible(junction, event)
+
+  // Only that sign changes, and by its own rules.
+  claim @signs.size == old @signs.size
+  claim every at, sign in @signs {
+    if at == junction {
+      signs.is_step((old @signs)[at], event, sign)
+    } else {
+      identical(sign, (old @signs)[at])
+    }
+  }
 
   spec before = @signs
   spec held_before = @held

@@ -10,6 +10,7 @@ spec fn is_installed(sign: Sign, place: Place, junction: Int, surveyed: [Height]
       place.neighbors.has(neighbor)
         and surveyed.get(neighbor) == link.heard
         and link.acknowledged == sign.height
+        and not link.is_closed
     }
 }
 
