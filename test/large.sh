@@ -1,0 +1,23 @@
+#!/bin/sh
+# Runs the built program, $PROGRAM, on a room-and-pillar mine of 10,000 junctions, with a shaft at
+# two opposite corners. Messages are faulty, and roofs fall all through the run.
+set -eu
+
+awk 'BEGIN {
+  for (row = 0; row < 100; row++) for (at = 1; at < 100; at++) {
+    print "passage", row "/" (at - 1), row "/" at
+    print "passage", (at - 1) "/" row, at "/" row
+
+    # Row 0 and every column stay open, so these closures cut nobody off.
+    if (row > 0 && (row * 7 + at * 13) % 5 == 0)
+      print "close", row "/" (at - 1), row "/" at, "at", (row * at * 31) % 3000
+  }
+  print "passage north 0/0\npassage south 99/99\nexit north south\nclose north 0/0 at 100"
+  print "lose 20%\nduplicate 10%\ndelay 1 to 5"
+}' > mine
+
+"$PROGRAM" --summary mine > out
+test "$(grep -c ' to south' out)" -eq 10000
+
+echo 'close south 99/99 at 500' | "$PROGRAM" --summary mine - > out
+test "$(grep -c SHELTER out)" -eq 10000
