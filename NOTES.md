@@ -16,3 +16,17 @@
 4. Nobody is told to shelter while they have a way out, even for a moment.
 5. Once messages settle, every chamber that has no way out is told to shelter.
 6. Messages do settle, however they're lost, repeated or reordered, unless a cable never works again.
+
+## Other rules
+- A map has to have an exit. A junction that the map never joins to one shows shelter from the start.
+- An exit never closes. To lose one, close the passages that lead to it.
+- A passage is named by its two ends, so a second one between the same junctions is refused, as is
+  one from a junction to itself, and a second closure of the same passage.
+- Passages have no lengths: a distance counts passages. Between neighbors that are otherwise equally
+  low, a sign points to the one that the map names first.
+- A later `lose`, `duplicate` or `delay` line replaces an earlier one, and covers the whole run.
+- A sign repeats an unacknowledged height one tick after the longest round trip. Repeats that would
+  go into a jammed or cut cable are skipped and not counted, and resume as a jam ends. So a run ends
+  even with `lose 100%` or an endless jam, and says if its messages never settle.
+- A message is lost if its cable is down when it's sent, or when it would arrive.
+- The same input and seed always give the same output. The seed is 1 unless it's given.
