@@ -1,6 +1,8 @@
+import random
+import ./cables { Delay, Faults, Outage }
 import ./heights { Junction }
 import ./mines { Mine, Passage }
-import ./studies { Study }
+import ./studies { Closure, End, Study }
 
 // Builds a mine whose junctions are named by their numbers, and whose first few are its exits.
 // Generated passages may repeat, or lead back to their own junction, and those are left out.
@@ -18,5 +20,49 @@ pub fn mine_of(junctions: Size, passages: [(Junction, Junction)], exits: Size = 
 pub fn study_of(text: Str) -> Study {
   var study = Study {}
   study.add_lines(text)
+  study
+}
+
+// A winding tree of drifts with some crosscuts, whose closures overlap with one another's searches.
+pub fn random_study(edit rng: random.Rng) -> Study {
+  size = rng.between(2, 24)
+  var passages = List<(Junction, Junction)>()
+  for at in 1..size { passages.push((at, rng.between(max(at - 3, 0), at - 1))) }
+  for _ in 0..rng.below(size) { passages.push((rng.below(size), rng.below(size))) }
+
+  var study = Study { mine: mine_of(size, passages, exits: rng.between(1, 2)) }
+  span = rng.between(1, 100)
+  for passage in rng.sample(study.mine.passages.keys(), rng.between(1, size / 2)) {
+    study.closures[passage] = Closure {
+      time: rng.below(span),
+      first: End { junction: passage.low, lag: rng.below(10) },
+      second: End { junction: passage.high, lag: rng.below(10) },
+    }
+  }
+
+  study
+}
+
+pub fn random_faults(edit rng: random.Rng, mine: Mine) -> Faults {
+  delay = Delay { shortest: 1, longest: rng.between(1, 10) }
+  var faults = Faults { loss: rng.below(70), duplication: rng.below(101), delay }
+  for passage in rng.sample(mine.passages.keys(), rng.below(4)) {
+    start = rng.below(100)
+    faults.outages[passage] = [Outage { start, end: start + rng.between(1, 200) }]
+  }
+
+  faults
+}
+
+// Some of this study's cables stop working for good, and now and then all of them do.
+pub fn random_study_with_dead_cables(edit rng: random.Rng) -> Study {
+  var study = random_study(edit rng)
+  study.faults = random_faults(edit rng, study.mine)
+  if rng.below(10) == 0 { study.faults.loss = 100 }
+  for passage in rng.sample(study.mine.passages.keys(), rng.between(1, 3)) {
+    study.faults.outages.get_or_insert(passage, [])
+      .push(Outage { start: rng.below(100), end: none })
+  }
+
   study
 }

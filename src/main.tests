@@ -1,5 +1,8 @@
 // These tests run the real main on a simulated machine.
+import random
 import server/scenarios { CommandResult, run_command }
+import ./helpers { random_study_with_dead_cables, study_of }
+import ./models
 
 const map = "passage out a b c\npassage a d out\nexit out\n"
 const fall = "close a b at 9\n"
@@ -88,6 +91,74 @@ test "a cable that never works again ends the run, and the misled are named" wit
     expect run.stdout.ends_with("never settle, because some can never get through.\nMISLED: b, c\n")
   })
 }
+
+// Every junction here still has a way out, but a and b have to turn to find it.
+const ring = "passage out a b c d out\nexit out\nclose out a at 1\n"
+
+test "junctions that have a way out are misled if a dead cable leaves them circling"
+    with scenarios {
+  with_tool(() => {
+    run = run_command("", input: "{ring}jam a b from 0")
+    expect run.exit_code == 1 and run.stdout.ends_with("\nMISLED: a, b\n")
+    expect run.stdout.contains("Directed to shelter\n  nobody\n")
+  })
+}
+
+test "a junction with no way out is misled even if its arrow leads to shelter" with scenarios {
+  with_tool(() => {
+    run = run_command("map fall -", input: "jam b c from 12")
+    expect run.exit_code == 1 and run.stdout.ends_with("\nMISLED: c\n")
+    expect run.stdout.contains("  c    -> b     leads to shelter at b\n")
+  })
+}
+
+// Writes out a study whose junctions are named by their numbers.
+fn text_of(study: Study) -> Text {
+  faults = study.faults
+  var text = "lose {faults.loss}\nduplicate {faults.duplication}\n"
+  text.add("delay {faults.delay.shortest} to {faults.delay.longest}\n")
+  for passage in study.mine.passages { text.add("passage {passage.low} {passage.high}\n") }
+  for place in study.mine.places {
+    if place.is_exit { text.add("exit {place.name}\n") }
+  }
+
+  for _, closure in study.closures {
+    text.add("close {closure.first.junction} {closure.second.junction} at {closure.time}")
+    text.add(" noticed after {closure.first.lag} {closure.second.lag}\n")
+  }
+
+  for passage, outages in faults.outages {
+    for outage in outages {
+      until = outage.end.map(end => " until {end}") else ""
+      text.add("jam {passage.low} {passage.high} from {outage.start}{until}\n")
+    }
+  }
+
+  text
+}
+
+test "the verdict and the exit code agree with a model, when cables are dead" (seed: u32)
+    with scenarios {
+  var rng = random.new(seed)
+  study = random_study_with_dead_cables(edit rng)
+  expect study_of(text_of(study)) == study
+
+  var simulation = Simulation(study, 1)
+  while simulation.advance() is not none {}
+  displays = simulation.network.signs.map(sign => sign.display())
+  closed = Set.of(study.closures.keys())
+  misled = models.misled(study.mine, closed, displays)
+  with_tool(() => {
+    run = run_command("--summary", input: text_of(study))
+    if misled.is_empty() {
+      expect run.exit_code == 0 and run.stdout.ends_with("and every other one to shelter.\n")
+    } else {
+      expect run.exit_code == 1 and run.stdout.ends_with("\nMISLED: {names(misled)}\n")
+    }
+  })
+}
+
+fn names(junctions: [Size]) -> Text { junctions.map(junction => "{junction}").join(", ") }
 
 fn refused(message: Str) -> CommandResult {
   CommandResult { exit_code: 2, stderr: "arrows: {message}\n" }

@@ -1,7 +1,7 @@
 import random
-import ./cables { Delay, Faults, Outage }
-import ./helpers { mine_of, study_of }
-import ./studies { End }
+import ./cables { Outage }
+import ./helpers { random_faults, random_study, study_of, random_study_with_dead_cables }
+import ./models
 
 data Run { entries: List<Entry>, displays: List<Display> }
 
@@ -9,6 +9,13 @@ fn Run.raises(self) -> List<(Junction, Reason)> {
   @entries.filter_map(entry => {
     :reaction(reaction) = entry.change else return none
     (reaction.junction, try reaction.reason)
+  })
+}
+
+// Whether a passage that stays open has a cable that stops working for good.
+fn has_dead_cable(study: Study) -> Bool {
+  study.faults.loss == 100 or study.faults.outages.any((passage, outages) => {
+    not study.closures.has(passage) and outages.any(outage => outage.end is none)
   })
 }
 
@@ -27,10 +34,16 @@ fn run(study: Study, seed: Int = 1) -> Run {
     }
   }
 
-  expect simulation.network.is_quiet()
+  expect simulation.closed == Set.of(study.closures.keys())
+  expect noticed.size == 2 * study.closures.size
+  expect simulation.network.is_quiet() or has_dead_cable(study)
+
   outcomes = simulation.outcomes(study.mine)
-  expect outcomes.all(outcome => outcome.is_right())
   finished = Run { entries, displays: outcomes.map(outcome => outcome.display) }
+  if simulation.network.is_quiet() {
+    expect outcomes.all(outcome => outcome.is_right())
+    expect models.misled(study.mine, simulation.closed, finished.displays) == []
+  }
 
   // Each end of a closure starts one search at most. A sign raises itself at most twice for each
   // search, and once more to shelter.
@@ -67,37 +80,6 @@ test "each end notices a closure after its own lag" {
   expect late.displays == [:exit, :arrow(2), :exit]
 }
 
-// A winding tree of drifts with some crosscuts, whose closures overlap with one another's searches.
-fn random_study(edit rng: random.Rng) -> Study {
-  size = rng.between(2, 24)
-  var passages = List<(Junction, Junction)>()
-  for at in 1..size { passages.push((at, rng.between(max(at - 3, 0), at - 1))) }
-  for _ in 0..rng.below(size) { passages.push((rng.below(size), rng.below(size))) }
-
-  var study = Study { mine: mine_of(size, passages, exits: rng.between(1, 2)) }
-  span = rng.between(1, 100)
-  for passage in rng.sample(study.mine.passages.keys(), rng.between(1, size / 2)) {
-    study.closures[passage] = Closure {
-      time: rng.below(span),
-      first: End { junction: passage.low, lag: rng.below(10) },
-      second: End { junction: passage.high, lag: rng.below(10) },
-    }
-  }
-
-  study
-}
-
-fn random_faults(edit rng: random.Rng, mine: Mine) -> Faults {
-  delay = Delay { shortest: 1, longest: rng.between(1, 10) }
-  var faults = Faults { loss: rng.below(70), duplication: rng.below(101), delay }
-  for passage in rng.sample(mine.passages.keys(), rng.below(4)) {
-    start = rng.below(100)
-    faults.outages[passage] = [Outage { start, end: start + rng.between(1, 200) }]
-  }
-
-  faults
-}
-
 test "the rules hold in random mines" (seed: u32) {
   var rng = random.new(seed)
   for _ in 0..20 { _ = run(random_study(edit rng)) }
@@ -108,6 +90,14 @@ test "the rules hold in random mines, over faulty cables" (seed: u32) {
   for _ in 0..20 {
     var study = random_study(edit rng)
     study.faults = random_faults(edit rng, study.mine)
+    _ = run(study, rng.below(1 << 32))
+  }
+}
+
+test "the rules hold in random mines, even when cables are dead for good" (seed: u32) {
+  var rng = random.new(seed)
+  for _ in 0..20 {
+    study = random_study_with_dead_cables(edit rng)
     _ = run(study, rng.below(1 << 32))
   }
 }
