@@ -64,6 +64,16 @@ pub fn Sign.display(self) -> Display {
     @links.get(neighbor) is some(link) and not link.is_closed and link.heard < @height
   }
 
+  // No open passage leads lower, as far as it has heard, and a tie goes to the earlier junction.
+  claim if result is :arrow(neighbor) and @links.get(neighbor) is some(chosen) {
+    every other, link in @links {
+      is_tied = link.heard.is_level_with(chosen.heard) and link.heard.offset == chosen.heard.offset
+      link.is_closed
+        or link.heard.is_cut_off
+        or if is_tied { neighbor <= other } else { chosen.heard < link.heard }
+    }
+  }
+
   if @is_exit { return :exit }
   if @height.is_cut_off { return :shelter }
   lowest = open_heights(@links).min() else panic("a stranded sign has raised itself")

@@ -17,6 +17,13 @@ test "a sign turns to another downhill passage without raising itself or telling
   expect not sign.owes(2) and not sign.owes(4)
 }
 
+test "a sign points down its steepest passage, and then down the next steepest" {
+  var sign = Sign(false, surveyed(0, 9), [surveyed(1, 8), surveyed(2, 3), surveyed(3, 5)])
+  expect sign.display() == :arrow(2)
+  _ = sign.handle(:closed(2))
+  expect sign.display() == :arrow(3)
+}
+
 test "a stranded sign turns around, and announces until each open neighbor acknowledges" {
   var sign = crossing()
   expect sign.handle(:closed(1)) is none

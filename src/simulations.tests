@@ -74,6 +74,13 @@ test "a closure in the middle of a search raises no false alarm" {
   expect detour.displays[1..5] == [:arrow(2), :arrow(4), :arrow(5), :arrow(3)]
 }
 
+test "between equal neighbors, a sign points to the one that the map names first" {
+  // That's z, which is neither the first nor the last of the hall's own passages.
+  study = study_of("passage z out y\npassage out x hall z\npassage hall y\nexit out")
+  expect study.mine.find("z") == 0 and study.mine.find("hall") == 4
+  expect run(study).displays[4] == :arrow(0)
+}
+
 test "each end notices a closure after its own lag" {
   late = run(study_of("passage 0 1 2\nexit 0 2\nclose 1 0 at 5 noticed after 30 2"))
   expect late.entries.map(entry => entry.time) == [5, 7, 35]
