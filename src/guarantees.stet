@@ -10,12 +10,17 @@ spec fn is_open(network: Network, from: Junction, to: Junction) -> Bool {
     and not network.signs[to].knows_closed(from)
 }
 
+// Each sign's height has been acknowledged through every passage that it hasn't seen close.
+pub spec fn is_acknowledged(network: Network) -> Bool {
+  every sign in network.signs {
+    every _, link in sign.links { link.is_closed or link.acknowledged == sign.height }
+  }
+}
+
 // No sign has anything left to announce, and each closure has been noticed at both of its ends.
 spec fn is_settled(network: Network) -> Bool {
-  every junction, sign in network.signs {
-    every neighbor, link in sign.links {
-      not sign.owes(neighbor) and (link.is_closed or is_open(network, junction, neighbor))
-    }
+  is_acknowledged(network) and every junction, sign in network.signs {
+    every neighbor, link in sign.links { link.is_closed or is_open(network, junction, neighbor) }
   }
 }
 

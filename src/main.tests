@@ -112,6 +112,14 @@ test "a junction with no way out is misled even if its arrow leads to shelter" w
   })
 }
 
+test "the signs can all be right although a cutoff is never acknowledged" with scenarios {
+  with_tool(() => {
+    run = run_command("map fall -", input: "jam b c from 13")
+    expect run.exit_code == 0 and run.stdout.contains("Directed to shelter\n  b, c\n")
+    expect run.stdout.contains("\nMessages never settle")
+  })
+}
+
 // Writes out a study whose junctions are named by their numbers.
 fn text_of(study: Study) -> Text {
   faults = study.faults

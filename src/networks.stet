@@ -105,5 +105,7 @@ pub fn Network.handle(edit self, junction: Junction, event: Event) -> Reason? {
 
 // Whether no sign has anything left to announce.
 pub fn Network.is_quiet(self) -> Bool {
+  claim result == is_acknowledged(self)
+
   @signs.all(sign => not sign.links.any((neighbor, _) => sign.owes(neighbor)))
 }

@@ -14,6 +14,20 @@ test "a search goes to a dead end and back, and then both signs shelter" {
   expect network.handle(2, :announced(network.signs[1].height)) == :hear_cutoff
 }
 
+test "a network isn't quiet until every height is acknowledged, even one that shows shelter" {
+  var network = Network(mine_of(3, [(0, 1), (1, 2)]))
+  expect network.is_quiet()
+  _ = network.handle(1, :closed(0))
+  for (from, to) in [(1, 2), (2, 1), (1, 2), (2, 1)] {
+    height = network.signs[from].height
+    _ = network.handle(to, :announced(height))
+    expect not network.is_quiet()
+    _ = network.handle(from, :acknowledged(to, height))
+  }
+
+  expect network.is_quiet()
+}
+
 test "an old height may arrive, but not a made-up one, nor one through a closed passage" {
   var network = Network(mine_of(3, [(0, 1), (1, 2)]))
   first = network.signs[1].height
