@@ -1,4 +1,6 @@
 // The tunnel map. The simulation and the final check use it, and the signs never see it.
+part proofs/distances
+
 import graph
 import ./heights { Junction }
 
@@ -47,15 +49,28 @@ pub fn Mine.connect(edit self, a: Junction, b: Junction) {
   @places[b].neighbors.push(a)
 }
 
+// Whether someone at this junction can walk to an exit by at most so many open passages.
+pub spec fn Mine.can_leave(self, closed: Set<Passage>, from: Junction, passages: Int) -> Bool {
+  decreases passages
+
+  if from >= @places.size or passages < 0 { return false }
+  @places[from].is_exit
+    or (passages > 0 and any to in @places[from].neighbors {
+      not closed.has(Passage(from, to)) and @can_leave(closed, to, passages - 1)
+    })
+}
+
 // For each junction, the fewest open passages that lead to an exit, or none if it has no way out.
 pub fn Mine.distances(self, closed: Set<Passage>) -> List<Int?> {
-  claim result.size == @places.size
-  claim every junction, place in @places {
-    if place.is_exit { result[junction] is not none }
-  }
+  claim @is_measured(closed, result)
 
+  // There's a way out of that length, and no shorter one.
   claim every junction, distance in result {
-    distance is none or @has_spread(junction, closed, result)
+    every passages: Int {
+      @can_leave(closed, junction, passages) == (distance is some(fewest) and fewest <= passages)
+    }
+  } by {
+    measures_are_shortest(self, closed, result, junction, passages)
   }
 
   var distances = @places.map(place => if place.is_exit { some(0) } else { none })
@@ -65,11 +80,8 @@ pub fn Mine.distances(self, closed: Set<Passage>) -> List<Int?> {
   }
 
   while queue.get(done) is some(junction) {
-    invariant every at, place in @places {
-      if place.is_exit { distances[at] is not none }
-    }
-
-    invariant every at, known in distances { known is none or queue.has(at) }
+    invariant every at in 0..@places.size { @counts_down(at, closed, distances) }
+    invariant is_nearest_first(queue, done, distances)
     invariant every turn in 0..done { @has_spread(queue[turn], closed, distances) }
 
     distance = distances[junction] else panic("a junction is measured as it joins the queue")
@@ -80,28 +92,59 @@ pub fn Mine.distances(self, closed: Set<Passage>) -> List<Int?> {
   distances
 }
 
-// Whether each of a junction's open neighbors has a distance.
+// Whether each junction's distance agrees with its neighbors'.
+pub spec fn Mine.is_measured(self, closed: Set<Passage>, distances: [Int?]) -> Bool {
+  distances.size == @places.size and every junction in 0..@places.size {
+    @counts_down(junction, closed, distances) and @has_spread(junction, closed, distances)
+  }
+}
+
+// An exit is at 0, and any other junction that has a distance has an open neighbor one nearer.
+pub spec fn Mine.counts_down(
+  self,
+  junction: Junction,
+  closed: Set<Passage>,
+  distances: [Int?],
+) -> Bool {
+  if junction >= @places.size or distances.size != @places.size { return false }
+  if @places[junction].is_exit { return distances[junction] == 0 }
+  distance = distances[junction] else return true
+  distance > 0 and any neighbor in @places[junction].neighbors {
+    not closed.has(Passage(junction, neighbor))
+      and distances[neighbor] is some(nearer)
+      and nearer == distance - 1
+  }
+}
+
+// If a junction has a distance, each of its open neighbors is at most one further.
 pub spec fn Mine.has_spread(
   self,
   junction: Junction,
   closed: Set<Passage>,
   distances: [Int?],
 ) -> Bool {
-  junction < @places.size and every neighbor in @places[junction].neighbors {
+  if junction >= @places.size or distances.size != @places.size { return false }
+  distance = distances[junction] else return true
+  every neighbor in @places[junction].neighbors {
     closed.has(Passage(junction, neighbor))
-      or (neighbor < distances.size and distances[neighbor] is not none)
+      or (distances[neighbor] is some(further) and further <= distance + 1)
   }
 }
 
 // Gives this distance to those of the junctions that have none yet, and queues them.
 fn reach(junctions: [Junction], distance: Int, edit distances: [Int?], edit queue: List<Junction>) {
   claim (old queue).is_prefix_of(queue)
+  claim every turn in (old queue.size)..queue.size {
+    queue[turn] < distances.size and distances[queue[turn]] == distance
+  }
+
   claim every junction in junctions {
     junction < distances.size and distances[junction] is not none
   }
 
   claim every at, known in distances {
-    known == (old distances)[at] or (known is not none and queue.has(at))
+    known == (old distances)[at]
+      or ((old distances)[at] is none and known == distance and junctions.has(at) and queue.has(at))
   }
 
   for junction in junctions {

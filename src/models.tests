@@ -23,6 +23,11 @@ fn junctions(mine: Mine) -> List<Junction> { List.filled_by(mine.places.size, at
 
 fn exits(mine: Mine) -> List<Junction> { junctions(mine).filter(at => mine.places[at].is_exit) }
 
+pub fn distances(mine: Mine, closed: Set<Passage>) -> List<Int?> {
+  rings = junctions(mine).map(passages => within(mine, closed, exits(mine), passages))
+  junctions(mine).map(at => rings.find_where(ring => ring.has(at)).map(passages => Int(passages)))
+}
+
 // A walk that has taken as many passages as there are junctions is going in a circle.
 fn gets_out(mine: Mine, closed: Set<Passage>, displays: [Display], start: Junction) -> Bool {
   var at: Junction = start

@@ -38,6 +38,12 @@ pub spec fn Sign.knows_closed(self, neighbor: Junction) -> Bool {
 
 // Installs a sign that already knows its neighbors' heights, as they know its own.
 pub fn Sign.new(is_exit: Bool, height: Height, neighbors: [Height]) -> Sign {
+  // No sign starts out stranded.
+  proved require is_exit or height.is_cut_off or any heard in neighbors { heard < height }
+  proved require every a in neighbors {
+    every b in neighbors { a.junction != b.junction or a == b }
+  }
+
   claim result.is_exit == is_exit and result.height == height and not result.awaits_echo
   claim every heard in neighbors { result.links.has(heard.junction) }
   claim every _, link in result.links {
@@ -46,10 +52,6 @@ pub fn Sign.new(is_exit: Bool, height: Height, neighbors: [Height]) -> Sign {
 
   var links = Map<Junction, Link>()
   for heard in neighbors { links[heard.junction] = Link { heard, acknowledged: height } }
-
-  if not (is_exit or height.is_cut_off or open_heights(links).any(heard => heard < height)) {
-    panic("a survey leaves no sign stranded")
-  }
 
   Sign { is_exit, height, links }
 }
