@@ -17,6 +17,8 @@ pub fn mine_of(junctions: Size, passages: [(Junction, Junction)], exits: Size = 
   mine
 }
 
+pub fn names(junctions: [Junction]) -> Text { junctions.map(junction => "{junction}").join(", ") }
+
 pub fn study_of(text: Str) -> Study {
   var study = Study {}
   study.add_lines(text)

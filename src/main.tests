@@ -1,7 +1,7 @@
 // These tests run the real main on a simulated machine.
 import random
 import server/scenarios { CommandResult, run_command }
-import ./helpers { random_study_with_dead_cables, study_of }
+import ./helpers { names, random_study_with_dead_cables, study_of }
 import ./models
 
 const map = "passage out a b c\npassage a d out\nexit out\n"
@@ -61,6 +61,16 @@ test "--summary leaves out the timeline, and separate groups shelter separately"
     expect output.starts_with("Signs at the end\n")
     expect output.contains("Directed to shelter\n  b\n  c\n")
     expect run_command("--summary map").stdout.contains("Directed to shelter\n  nobody\n")
+  })
+}
+
+test "the final table says where there's a shorter way out than the arrows'" with scenarios {
+  with_tool(() => {
+    // b turns without raising itself, so c never hears that its way has grown longer.
+    study = "passage out a b out d c b\nexit out\nclose out b at 1"
+    output = run_command("--summary", input: study).stdout
+    expect output.contains("  c    -> b    3 passages to out (the shortest way out has 2)\n")
+    expect output.count("shortest") == 1
   })
 }
 
@@ -145,7 +155,7 @@ fn text_of(study: Study) -> Text {
   text
 }
 
-test "the verdict and the exit code agree with a model, when cables are dead" (seed: u32)
+test "the summary and the exit code agree with a model, when cables are dead" (seed: u32)
     with scenarios {
   var rng = random.new(seed)
   study = random_study_with_dead_cables(edit rng)
@@ -155,9 +165,13 @@ test "the verdict and the exit code agree with a model, when cables are dead" (s
   while simulation.advance() is not none {}
   displays = simulation.network.signs.map(sign => sign.display())
   closed = Set.of(study.closures.keys())
+  groups = models.shelters(study.mine, closed, displays)
   misled = models.misled(study.mine, closed, displays)
   with_tool(() => {
     run = run_command("--summary", input: text_of(study))
+    lines = if groups.is_empty() { "nobody" } else { groups.map(names).join("\n  ") }
+    expect run.stdout.contains("Directed to shelter\n  {lines}\n\n")
+    expect run.stdout.contains("Messages never settle") != simulation.network.is_quiet()
     if misled.is_empty() {
       expect run.exit_code == 0 and run.stdout.ends_with("and every other one to shelter.\n")
     } else {
@@ -165,8 +179,6 @@ test "the verdict and the exit code agree with a model, when cables are dead" (s
     }
   })
 }
-
-fn names(junctions: [Size]) -> Text { junctions.map(junction => "{junction}").join(", ") }
 
 fn refused(message: Str) -> CommandResult {
   CommandResult { exit_code: 2, stderr: "arrows: {message}\n" }

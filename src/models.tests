@@ -28,22 +28,38 @@ pub fn distances(mine: Mine, closed: Set<Passage>) -> List<Int?> {
   junctions(mine).map(at => rings.find_where(ring => ring.has(at)).map(passages => Int(passages)))
 }
 
-// A walk that has taken as many passages as there are junctions is going in a circle.
-fn gets_out(mine: Mine, closed: Set<Passage>, displays: [Display], start: Junction) -> Bool {
-  var at: Junction = start
+// Where the arrows take someone, and by how many passages. Someone who has taken as many as there
+// are junctions is going in a circle.
+pub fn walk(closed: Set<Passage>, displays: [Display], start: Junction) -> (Junction, Int) {
+  var at: Junction = start, passages = 0
   for _ in displays {
-    if displays[at] is :arrow(to) and not closed.has(Passage(at, to)) { at = to }
+    if displays[at] is :arrow(to) and not closed.has(Passage(at, to)) {
+      at = to
+      passages += 1
+    }
   }
 
-  mine.places[at].is_exit
+  (at, passages)
 }
 
 // Those who have a way out and aren't led to it, or have none and aren't told to shelter.
 pub fn misled(mine: Mine, closed: Set<Passage>, displays: [Display]) -> List<Junction> {
   connected = within(mine, closed, exits(mine), mine.places.size)
   junctions(mine).filter(at => if connected.has(at) {
-    not gets_out(mine, closed, displays, at)
+    not mine.places[walk(closed, displays, at).0].is_exit
   } else {
     displays[at] is not :shelter
   })
+}
+
+// Those who shelter and can reach one another, in the map's order.
+pub fn shelters(mine: Mine, closed: Set<Passage>, displays: [Display]) -> List<List<Junction>> {
+  sheltering = junctions(mine).filter(at => displays[at] is :shelter)
+  var groups = List<List<Junction>>()
+  for start in sheltering {
+    reached = within(mine, closed, [start], mine.places.size)
+    groups.push_unique(sheltering.filter(at => reached.has(at)))
+  }
+
+  groups
 }

@@ -21,3 +21,14 @@ test "$(grep -c ' to south' out)" -eq 10000
 
 echo 'close south 99/99 at 500' | "$PROGRAM" --summary mine - > out
 test "$(grep -c SHELTER out)" -eq 10000
+
+# Falls across every column split the mine in two. Each part shelters as one group.
+awk 'BEGIN { for (at = 0; at < 100; at++) print "close", "29/" at, "30/" at, "at", 600 + at }' > split
+echo 'close south 99/99 at 500' | "$PROGRAM" --summary mine split - > out
+test "$(awk -F, '/^  .*,/ { printf "%d ", NF }' out)" = '3000 7000 '
+
+# With no cables at all, the north corner is misled, although it can still get out by the south.
+code=0
+echo 'lose 100%' | "$PROGRAM" --summary mine - > out || code=$?
+test "$code" -eq 1
+grep -q '^MISLED: 0/0, ' out
