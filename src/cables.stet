@@ -35,6 +35,10 @@ pub fn Cables.cut(edit self, passage: Passage, now: Int) {
 
 // Sends a message, and returns when each copy of it will reach the far end.
 pub fn Cables.send(edit self, passage: Passage, now: Int) -> List<Int> {
+  claim every time in result {
+    now + @faults.delay.shortest <= time <= now + @faults.delay.longest
+  }
+
   @traffic.sent += 1
   if @outage_at(passage, now) is not none or @happens(@faults.loss) {
     @traffic.lost += 1
@@ -57,6 +61,8 @@ pub fn Cables.receive(edit self, passage: Passage, now: Int) -> Bool {
 // trip. Repeats that an outage would swallow are skipped, so it's none if the cable is dead for
 // good.
 pub fn Cables.repeat_time(self, passage: Passage, now: Int) -> Int? {
+  claim if result is some(time) { time > now }
+
   if @faults.loss == 100 { return none }
   var time = now + 2 * @faults.delay.longest + 1
   while @outage_at(passage, time) is some(outage) { time = try outage.end }

@@ -1,4 +1,5 @@
 // Plays out a study in simulated time: closes its passages, and carries the signs' messages.
+import ./agendas { Agenda, Task }
 import ./cables { Cables }
 import ./heights { Height, Junction, Reason }
 import ./mines { Mine, Passage }
@@ -20,37 +21,23 @@ pub data Reaction {
 pub type Change = closure(Closure) | reaction(Reaction)
 pub data Entry { time: Int, change: Change }
 
-type Task =
-  | close(Closure)
-  | notice_closure(junction: Junction, neighbor: Junction)
-  | deliver(from: Junction, to: Junction, Event)
-  | repeat(Height, to: Junction)
-
-// Tasks that are due at the same time run in the order that they were scheduled.
-data Scheduled { time: Int, order: Int, task: Task }
-
-fn is_earlier(a: Scheduled, b: Scheduled) -> Bool { (a.time, a.order) < (b.time, b.order) }
-
 pub type Simulation {
   pub readonly network: Network,
   pub readonly closed: Set<Passage> = Set(),
   pub readonly cables: Cables,
-  now: Int = 0,
-  agenda: Heap<Scheduled> = Heap(),
-  scheduled_count: Int = 0,
+  agenda: Agenda = Agenda(),
 }
 
 pub fn Simulation.new(study: Study, seed: Int) -> Simulation {
   var simulation = Simulation { network: Network(study.mine), cables: Cables(study.faults, seed) }
-  for _, closure in study.closures { simulation.schedule(closure.time, :close(closure)) }
+  for _, closure in study.closures { simulation.agenda.schedule(closure.time, :close(closure)) }
   simulation
 }
 
 // Runs up to the next change that's worth showing. Returns none when there's nothing left to do.
 pub fn Simulation.advance(edit self) -> Entry? {
-  while @agenda.pop(is_earlier) is some(next) {
-    @now = next.time
-    if @perform(next.task) is some(change) { return Entry { time: @now, change } }
+  while @agenda.next() is some(task) {
+    if @perform(task) is some(change) { return Entry { time: @agenda.now, change } }
   }
 
   none
@@ -79,14 +66,14 @@ fn Simulation.perform(edit self, task: Task) -> Change? {
 
 fn Simulation.close(edit self, closure: Closure) {
   @closed.add(closure.passage())
-  @cables.cut(closure.passage(), @now)
+  @cables.cut(closure.passage(), @agenda.now)
   for (near, far) in [(closure.first, closure.second), (closure.second, closure.first)] {
-    @schedule(@now + near.lag, :notice_closure(near.junction, far.junction))
+    @agenda.schedule(@agenda.now + near.lag, :notice_closure(near.junction, far.junction))
   }
 }
 
 fn Simulation.deliver(edit self, from: Junction, to: Junction, event: Event) -> Reaction? {
-  if not @cables.receive(Passage(from, to), @now) { return none }
+  if not @cables.receive(Passage(from, to), @agenda.now) { return none }
   if @network.signs[to].reply(event) is some(reply) { @send(to, from, reply) }
   @react(to, event)
 }
@@ -107,16 +94,13 @@ fn Simulation.announce(edit self, from: Junction, to: Junction) {
   if not @network.signs[from].owes(to) { return }
   height = @network.signs[from].height
   @send(from, to, :announced(height))
-  if @cables.repeat_time(Passage(from, to), @now) is some(time) {
-    @schedule(time, :repeat(height, to))
+  if @cables.repeat_time(Passage(from, to), @agenda.now) is some(time) {
+    @agenda.schedule(time, :repeat(height, to))
   }
 }
 
 fn Simulation.send(edit self, from: Junction, to: Junction, message: Event) {
-  for time in @cables.send(Passage(from, to), @now) { @schedule(time, :deliver(from, to, message)) }
-}
-
-fn Simulation.schedule(edit self, time: Int, task: Task) {
-  @agenda.push(Scheduled { time, order: @scheduled_count, task }, is_earlier)
-  @scheduled_count += 1
+  for time in @cables.send(Passage(from, to), @agenda.now) {
+    @agenda.schedule(time, :deliver(from, to, message))
+  }
 }
