@@ -21,15 +21,32 @@ pub data Faults {
   outages: Map<Passage, List<Outage>> = Map(),
 }
 
+// Whether this cable has stopped working for good by this time.
+pub spec fn Faults.is_dead_by(self, passage: Passage, time: Int) -> Bool {
+  @outages.get(passage) is some(outages)
+    and any outage in outages { outage.start <= time and outage.end is none }
+}
+
 pub data Traffic { sent: Int = 0, lost: Int = 0, duplicated: Int = 0 }
 
-pub type Cables { pub readonly traffic: Traffic = Traffic {}, faults: Faults, rng: random.Rng }
+pub type Cables {
+  pub readonly traffic: Traffic = Traffic {},
+  pub readonly faults: Faults,
+  rng: random.Rng,
+}
 
 pub fn Cables.new(take faults: Faults, seed: Int) -> Cables {
   Cables { faults, rng: random.new(seed) }
 }
 
 pub fn Cables.cut(edit self, passage: Passage, now: Int) {
+  claim every other: Passage {
+    every time: Int {
+      @faults.is_dead_by(other, time)
+        == ((old @faults).is_dead_by(other, time) or (other == passage and now <= time))
+    }
+  }
+
   @faults.outages.get_or_insert(passage, []).push(Outage { start: now, end: none })
 }
 
@@ -52,6 +69,8 @@ pub fn Cables.send(edit self, passage: Passage, now: Int) -> List<Int> {
 
 // Returns whether a message that reaches the far end now is received.
 pub fn Cables.receive(edit self, passage: Passage, now: Int) -> Bool {
+  claim if @faults.is_dead_by(passage, now) { not result }
+
   if @outage_at(passage, now) is none { return true }
   @traffic.lost += 1
   false

@@ -33,16 +33,36 @@ pub spec fn is_truthful(all: [Sign], held: Set<Height>) -> Bool {
     }
 }
 
+// Whether the signs have exactly this map's exits and passages.
+pub spec fn Network.covers(self, mine: Mine) -> Bool {
+  @signs.size == mine.places.size and every junction, sign in @signs {
+    sign.is_exit == mine.places[junction].is_exit and every neighbor: Junction {
+      sign.links.has(neighbor) == mine.places[junction].neighbors.has(neighbor)
+    }
+  }
+}
+
+pub spec fn Network.knows_closed(self, junction: Junction, neighbor: Junction) -> Bool {
+  junction < @signs.size and @signs[junction].knows_closed(neighbor)
+}
+
+// Whether one sign could have sent this to another, now or earlier.
+pub spec fn Network.could_send(self, from: Junction, to: Junction, message: Event) -> Bool {
+  if from >= @signs.size { return false }
+  link = @signs[from].links.get(to) else return false
+  match message {
+    :announced(height) => height.junction == from and @held.has(height)
+    :acknowledged(sender, height) => sender == from and height <= link.heard
+    :closed(_) => false
+  }
+}
+
 // Installs the signs, each as high as it is far from an exit.
 pub fn Network.new(mine: Mine) -> Network {
   // The signs have exactly the map's exits and passages, all of them open.
-  claim result.signs.size == mine.places.size
-  claim every junction, sign in result.signs {
-    sign.is_exit == mine.places[junction].is_exit
-      and (every neighbor in mine.places[junction].neighbors { sign.links.has(neighbor) })
-      and every neighbor, link in sign.links {
-        mine.places[junction].neighbors.has(neighbor) and not link.is_closed
-      }
+  claim result.covers(mine) and is_acknowledged(result)
+  claim every sign in result.signs {
+    every _, link in sign.links { not link.is_closed }
   }
 
   distances = mine.distances(Set())
@@ -78,7 +98,8 @@ pub fn Network.is_possible(self, junction: Junction, event: Event) -> Bool {
 
 // Returns why the sign at this junction raised itself, if it did.
 pub fn Network.handle(edit self, junction: Junction, event: Event) -> Reason? {
-  require @is_possible(junction, event)
+  proved require @is_possible(junction, event)
+  require @is_possible(junction, event)  // This holds tests to it as well.
 
   // Only that sign changes, and by its own rules.
   claim @signs.size == old @signs.size
@@ -88,6 +109,30 @@ pub fn Network.handle(edit self, junction: Junction, event: Event) -> Reason? {
     } else {
       identical(sign, (old @signs)[at])
     }
+  }
+
+  claim every mine: Mine {
+    if (old self).covers(mine) { @covers(mine) }
+  }
+
+  claim every near: Junction {
+    every far: Junction {
+      @knows_closed(near, far)
+        == ((old self).knows_closed(near, far) or (near == junction and event == :closed(far)))
+    }
+  }
+
+  // A message stays genuine however long it's on its way.
+  claim every from: Junction {
+    every to: Junction {
+      every message: Event {
+        if (old self).could_send(from, to, message) { @could_send(from, to, message) }
+      }
+    }
+  }
+
+  claim if event is :announced(height) {
+    @could_send(junction, height.junction, :acknowledged(junction, height))
   }
 
   spec before = @signs

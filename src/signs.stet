@@ -105,10 +105,11 @@ pub fn Sign.handle(edit self, event: Event) -> Reason? {
   raise.reason
 }
 
-// Even a repeated announcement is acknowledged, since the first reply may have been lost.
-pub fn Sign.reply(self, event: Event) -> Event? {
+// Returns whom to answer, and with what. Even a repeated announcement is acknowledged, since the
+// first reply may have been lost.
+pub fn Sign.reply(self, event: Event) -> (Junction, Event)? {
   :announced(height) = event else return none
-  :acknowledged(@height.junction, height)
+  (height.junction, :acknowledged(@height.junction, height))
 }
 
 // A sign announces its height to a neighbor again and again, for as long as this is true.

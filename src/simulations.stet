@@ -26,10 +26,44 @@ pub type Simulation {
   pub readonly closed: Set<Passage> = Set(),
   pub readonly cables: Cables,
   agenda: Agenda = Agenda(),
+  pub readonly study: ProofOnly<Study>,
+}
+  claim @network.covers(@study.mine)
+
+  // Only the study's passages close, and their cables go with them.
+  claim every passage in @closed {
+    @study.closes(passage) and @cables.faults.is_dead_by(passage, @agenda.now)
+  }
+
+  // No sign sees a closure that hasn't happened.
+  claim every near: Junction {
+    every far: Junction {
+      if @network.knows_closed(near, far) { @closed.has(Passage(near, far)) }
+    }
+  }
+
+  claim every task: Task {
+    if @agenda.has(task) { is_genuine(task, @study, @closed, @network) }
+  }
+
+spec fn is_genuine(task: Task, study: Study, closed: Set<Passage>, network: Network) -> Bool {
+  match task {
+    :close(closure) => study.closes(closure.passage())
+    :notice_closure(near, far) => closed.has(Passage(near, far))
+    :deliver(from, to, message) => network.could_send(from, to, message)
+    :repeat(_, _) => true
+  }
 }
 
 pub fn Simulation.new(study: Study, seed: Int) -> Simulation {
-  var simulation = Simulation { network: Network(study.mine), cables: Cables(study.faults, seed) }
+  claim identical(result.study, study)
+
+  var simulation = Simulation {
+    network: Network(study.mine),
+    cables: Cables(study.faults, seed),
+    study: proof_only(study),
+  }
+
   for _, closure in study.closures { simulation.agenda.schedule(closure.time, :close(closure)) }
   simulation
 }
@@ -49,6 +83,8 @@ pub fn Simulation.outcomes(self, mine: Mine) -> List<Outcome> {
 }
 
 fn Simulation.perform(edit self, task: Task) -> Change? {
+  proved require is_genuine(task, @study, @closed, @network)
+
   match task {
     :close(closure) => {
       @close(closure)
@@ -65,6 +101,8 @@ fn Simulation.perform(edit self, task: Task) -> Change? {
 }
 
 fn Simulation.close(edit self, closure: Closure) {
+  proved require @study.closes(closure.passage())
+
   @closed.add(closure.passage())
   @cables.cut(closure.passage(), @agenda.now)
   for (near, far) in [(closure.first, closure.second), (closure.second, closure.first)] {
@@ -73,15 +111,20 @@ fn Simulation.close(edit self, closure: Closure) {
 }
 
 fn Simulation.deliver(edit self, from: Junction, to: Junction, event: Event) -> Reaction? {
+  proved require @network.could_send(from, to, event)
+
   if not @cables.receive(Passage(from, to), @agenda.now) { return none }
-  if @network.signs[to].reply(event) is some(reply) { @send(to, from, reply) }
   @react(to, event)
 }
 
 fn Simulation.react(edit self, junction: Junction, event: Event) -> Reaction? {
+  proved require @network.is_possible(junction, event)
+  proved require if event is :closed(neighbor) { @closed.has(Passage(junction, neighbor)) }
+
   before = @network.signs[junction].display()
   reason = @network.handle(junction, event)
   after = @network.signs[junction].display()
+  if @network.signs[junction].reply(event) is some((to, reply)) { @send(junction, to, reply) }
   if reason is not none {
     for neighbor in @network.signs[junction].links.keys() { @announce(junction, neighbor) }
   }
@@ -100,6 +143,8 @@ fn Simulation.announce(edit self, from: Junction, to: Junction) {
 }
 
 fn Simulation.send(edit self, from: Junction, to: Junction, message: Event) {
+  proved require @network.could_send(from, to, message)
+
   for time in @cables.send(Passage(from, to), @agenda.now) {
     @agenda.schedule(time, :deliver(from, to, message))
   }

@@ -20,6 +20,10 @@ pub data Study {
   faults: Faults = Faults {},
 }
 
+pub spec fn Study.closes(self, passage: Passage) -> Bool {
+  any _, closure in @closures { closure.passage() == passage }
+}
+
 pub data InvalidLine { number: Int, message: Text }
 
 data Mistake { message: Text }
