@@ -27,6 +27,11 @@ pub spec fn Faults.is_dead_by(self, passage: Passage, time: Int) -> Bool {
     and any outage in outages { outage.start <= time and outage.end is none }
 }
 
+// Whether there's a time after which this cable never carries anything again.
+pub spec fn Faults.kills(self, passage: Passage) -> Bool {
+  @loss == 100 or @is_dead_by(passage, Int.max_value())
+}
+
 pub data Traffic { sent: Int = 0, lost: Int = 0, duplicated: Int = 0 }
 
 pub type Cables {
@@ -40,6 +45,7 @@ pub fn Cables.new(take faults: Faults, seed: Int) -> Cables {
 }
 
 pub fn Cables.cut(edit self, passage: Passage, now: Int) {
+  claim @faults.loss == old @faults.loss
   claim every other: Passage {
     every time: Int {
       @faults.is_dead_by(other, time)
@@ -80,7 +86,7 @@ pub fn Cables.receive(edit self, passage: Passage, now: Int) -> Bool {
 // trip. Repeats that an outage would swallow are skipped, so it's none if the cable is dead for
 // good.
 pub fn Cables.repeat_time(self, passage: Passage, now: Int) -> Int? {
-  claim if result is some(time) { time > now }
+  claim if result is some(time) { time > now } else { @faults.kills(passage) }
 
   if @faults.loss == 100 { return none }
   var time = now + 2 * @faults.delay.longest + 1

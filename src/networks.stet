@@ -46,6 +46,14 @@ pub spec fn Network.knows_closed(self, junction: Junction, neighbor: Junction) -
   junction < @signs.size and @signs[junction].knows_closed(neighbor)
 }
 
+// Whether this is a sign's present height, and this neighbor has yet to acknowledge it.
+pub spec fn Network.is_owed(self, height: Height, to: Junction) -> Bool {
+  @signs.get(height.junction) is some(sign)
+    and sign.height == height
+    and sign.links.get(to) is some(link)
+    and link.acknowledged != height
+}
+
 // Whether one sign could have sent this to another, now or earlier.
 pub spec fn Network.could_send(self, from: Junction, to: Junction, message: Event) -> Bool {
   if from >= @signs.size { return false }
@@ -111,6 +119,7 @@ pub fn Network.handle(edit self, junction: Junction, event: Event) -> Reason? {
     }
   }
 
+  claim (result is none) == (@signs[junction].height == (old @signs)[junction].height)
   claim every mine: Mine {
     if (old self).covers(mine) { @covers(mine) }
   }
@@ -119,6 +128,15 @@ pub fn Network.handle(edit self, junction: Junction, event: Event) -> Reason? {
     every far: Junction {
       @knows_closed(near, far)
         == ((old self).knows_closed(near, far) or (near == junction and event == :closed(far)))
+    }
+  }
+
+  // Only a raise gives a sign something new to announce.
+  claim every height: Height {
+    every to: Junction {
+      if @is_owed(height, to) {
+        (old self).is_owed(height, to) or (result is not none and height.junction == junction)
+      }
     }
   }
 

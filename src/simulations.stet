@@ -1,4 +1,6 @@
 // Plays out a study in simulated time: closes its passages, and carries the signs' messages.
+part proofs/simulations
+
 import ./agendas { Agenda, Task }
 import ./cables { Cables }
 import ./heights { Height, Junction, Reason }
@@ -35,6 +37,10 @@ pub type Simulation {
     @study.closes(passage) and @cables.faults.is_dead_by(passage, @agenda.now)
   }
 
+  claim every passage: Passage {
+    @cables.faults.kills(passage) == (@closed.has(passage) or @study.faults.kills(passage))
+  }
+
   // No sign sees a closure that hasn't happened.
   claim every near: Junction {
     every far: Junction {
@@ -46,17 +52,27 @@ pub type Simulation {
     if @agenda.has(task) { is_genuine(task, @study, @closed, @network) }
   }
 
-spec fn is_genuine(task: Task, study: Study, closed: Set<Passage>, network: Network) -> Bool {
-  match task {
-    :close(closure) => study.closes(closure.passage())
-    :notice_closure(near, far) => closed.has(Passage(near, far))
-    :deliver(from, to, message) => network.could_send(from, to, message)
-    :repeat(_, _) => true
+  // Whatever makes a task necessary also puts it on the agenda.
+  claim every method {
+    identical(@study, old @study) and overlooks_no_more(old self, self)
   }
+
+// Each of the study's closures has happened, and has been seen at both ends. Each height has been
+// acknowledged through every open passage, unless the study kills that passage's cable.
+pub spec fn Simulation.is_played_out(self) -> Bool {
+  (every _, closure in @study.closures { @closed.has(closure.passage()) })
+    and every junction, sign in @network.signs {
+      every neighbor, link in sign.links {
+        link.is_closed == @closed.has(Passage(junction, neighbor))
+          and (link.is_closed
+            or link.acknowledged == sign.height
+            or @study.faults.kills(Passage(junction, neighbor)))
+      }
+    }
 }
 
 pub fn Simulation.new(study: Study, seed: Int) -> Simulation {
-  claim identical(result.study, study)
+  claim identical(result.study, study) and result.overlooks_nothing()
 
   var simulation = Simulation {
     network: Network(study.mine),
@@ -70,10 +86,17 @@ pub fn Simulation.new(study: Study, seed: Int) -> Simulation {
 
 // Runs up to the next change that's worth showing. Returns none when there's nothing left to do.
 pub fn Simulation.advance(edit self) -> Entry? {
+  proved require @overlooks_nothing()
+  claim @overlooks_nothing()
+  claim if result is none { @is_played_out() }
+
   while @agenda.next() is some(task) {
+    invariant @overlooks_nothing() and identical(@study, old @study)
+
     if @perform(task) is some(change) { return Entry { time: @agenda.now, change } }
   }
 
+  proof ends_played_out(self)
   none
 }
 
@@ -84,6 +107,7 @@ pub fn Simulation.outcomes(self, mine: Mine) -> List<Outcome> {
 
 fn Simulation.perform(edit self, task: Task) -> Change? {
   proved require is_genuine(task, @study, @closed, @network)
+  claim not @overlooks(task)
 
   match task {
     :close(closure) => {
@@ -102,6 +126,7 @@ fn Simulation.perform(edit self, task: Task) -> Change? {
 
 fn Simulation.close(edit self, closure: Closure) {
   proved require @study.closes(closure.passage())
+  claim @closed.has(closure.passage())
 
   @closed.add(closure.passage())
   @cables.cut(closure.passage(), @agenda.now)
@@ -120,20 +145,38 @@ fn Simulation.deliver(edit self, from: Junction, to: Junction, event: Event) -> 
 fn Simulation.react(edit self, junction: Junction, event: Event) -> Reaction? {
   proved require @network.is_possible(junction, event)
   proved require if event is :closed(neighbor) { @closed.has(Passage(junction, neighbor)) }
+  claim if event is :closed(neighbor) { @network.knows_closed(junction, neighbor) }
 
   before = @network.signs[junction].display()
   reason = @network.handle(junction, event)
   after = @network.signs[junction].display()
   if @network.signs[junction].reply(event) is some((to, reply)) { @send(junction, to, reply) }
-  if reason is not none {
-    for neighbor in @network.signs[junction].links.keys() { @announce(junction, neighbor) }
-  }
+  if reason is not none { @announce_to_all(junction) }
 
   if reason is none and after == before and event is not :closed(_) { return none }
   Reaction { junction, event, reason, height: @network.signs[junction].height, before, after }
 }
 
+fn Simulation.announce_to_all(edit self, from: Junction) {
+  claim identical(@network, old @network)
+  claim every to: Junction { not @overlooks(:repeat(@network.signs[from].height, to)) }
+
+  neighbors = @network.signs[from].links.keys()
+  for at, neighbor in neighbors {
+    invariant identical(@network, old @network)
+      and identical(@study, old @study)
+      and overlooks_no_more(old self, self)
+    invariant every to in neighbors[..at] {
+      not @overlooks(:repeat(@network.signs[from].height, to))
+    }
+
+    @announce(from, neighbor)
+  }
+}
+
 fn Simulation.announce(edit self, from: Junction, to: Junction) {
+  claim not @overlooks(:repeat(@network.signs[from].height, to))
+
   if not @network.signs[from].owes(to) { return }
   height = @network.signs[from].height
   @send(from, to, :announced(height))
