@@ -2,7 +2,7 @@
 part of networks
 
 // Whether there's a passage between these that neither of its signs has seen close.
-spec fn is_open(network: Network, from: Junction, to: Junction) -> Bool {
+pub spec fn is_open(network: Network, from: Junction, to: Junction) -> Bool {
   from < network.signs.size
     and to < network.signs.size
     and network.signs[from].links.has(to)
@@ -18,14 +18,14 @@ pub spec fn is_acknowledged(network: Network) -> Bool {
 }
 
 // No sign has anything left to announce, and each closure has been noticed at both of its ends.
-spec fn is_settled(network: Network) -> Bool {
+pub spec fn is_settled(network: Network) -> Bool {
   is_acknowledged(network) and every junction, sign in network.signs {
     every neighbor, link in sign.links { link.is_closed or is_open(network, junction, neighbor) }
   }
 }
 
 // Whether someone who follows the arrows gets to an exit within so many passages, all of them open.
-spec fn leads_out(network: Network, from: Junction, passages: Int) -> Bool {
+pub spec fn leads_out(network: Network, from: Junction, passages: Int) -> Bool {
   decreases passages
 
   if from >= network.signs.size { return false }
@@ -38,7 +38,7 @@ spec fn leads_out(network: Network, from: Junction, passages: Int) -> Bool {
 }
 
 // A list of junctions, joined by open passages, that ends at an exit.
-spec fn is_way_out(network: Network, route: [Junction]) -> Bool {
+pub spec fn is_way_out(network: Network, route: [Junction]) -> Bool {
   route.last() is some(end)
     and end < network.signs.size
     and network.signs[end].is_exit

@@ -40,6 +40,9 @@ fn add_file(edit study: Study, file: cli.File?) {
 
 // Returns whether the signs end up right.
 fn play(study: Study, options: Options, print: fn([u8]) fails io.Error) -> Bool {
+  // They always do, unless an open passage's cable is dead for good.
+  claim if succeeds { result or study.leaves_a_cable_dead() }
+
   report = Report(study.mine, options.heights)
   var simulation = Simulation(study, options.seed), last_change: Int? = none
   if not options.summary {
@@ -53,6 +56,7 @@ fn play(study: Study, options: Options, print: fn([u8]) fails io.Error) -> Bool 
 
   if not options.summary { print("\n") }
 
+  proof simulations.ends_settled(simulation)
   outcomes = simulation.outcomes(study.mine)
   print("Signs at the end\n{report.signs(outcomes)}\n")
   print("Directed to shelter\n{report.shelters(outcomes, simulation.closed)}\n")

@@ -1,5 +1,5 @@
 // Plays out a study in simulated time: closes its passages, and carries the signs' messages.
-part proofs/simulations
+part runs, proofs/simulations, proofs/runs
 
 import ./agendas { Agenda, Task }
 import ./cables { Cables }
@@ -57,20 +57,6 @@ pub type Simulation {
     identical(@study, old @study) and overlooks_no_more(old self, self)
   }
 
-// Each of the study's closures has happened, and has been seen at both ends. Each height has been
-// acknowledged through every open passage, unless the study kills that passage's cable.
-pub spec fn Simulation.is_played_out(self) -> Bool {
-  (every _, closure in @study.closures { @closed.has(closure.passage()) })
-    and every junction, sign in @network.signs {
-      every neighbor, link in sign.links {
-        link.is_closed == @closed.has(Passage(junction, neighbor))
-          and (link.is_closed
-            or link.acknowledged == sign.height
-            or @study.faults.kills(Passage(junction, neighbor)))
-      }
-    }
-}
-
 pub fn Simulation.new(study: Study, seed: Int) -> Simulation {
   claim identical(result.study, study) and result.overlooks_nothing()
 
@@ -102,7 +88,23 @@ pub fn Simulation.advance(edit self) -> Entry? {
 
 // Where the signs would now lead someone at each junction.
 pub fn Simulation.outcomes(self, mine: Mine) -> List<Outcome> {
-  walks.outcomes(mine, @closed, @network.signs.map(sign => sign.display()))
+  proved require identical(mine, @study.mine)
+
+  // Once messages settle, nobody is misled.
+  claim if @is_played_out() and networks.is_acknowledged(@network) {
+    every outcome in result { outcome.is_right() }
+  }
+
+  displays = @network.signs.map(sign => sign.display())
+  prove every junction, _ in displays {
+    if @is_played_out() and networks.is_acknowledged(@network) {
+      walks.is_well_directed(mine, @closed, displays, junction)
+    }
+  } by {
+    settled_signs_direct_everyone(self, displays, junction)
+  }
+
+  walks.outcomes(mine, @closed, displays)
 }
 
 fn Simulation.perform(edit self, task: Task) -> Change? {

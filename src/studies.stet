@@ -24,6 +24,11 @@ pub spec fn Study.closes(self, passage: Passage) -> Bool {
   any _, closure in @closures { closure.passage() == passage }
 }
 
+// Whether some passage stays open while its cable stops working for good.
+pub spec fn Study.leaves_a_cable_dead(self) -> Bool {
+  any passage: Passage { @faults.kills(passage) and not @closes(passage) }
+}
+
 pub data InvalidLine { number: Int, message: Text }
 
 data Mistake { message: Text }
