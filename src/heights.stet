@@ -64,6 +64,25 @@ pub fn next_raise(own: Height, around: [Height], awaits_echo: Bool) -> Raise? {
     raise.height.is_cut_off or any height in around { height < raise.height }
   }
 
+  // If it joins a neighbor's search, it stays below the neighbors that are on its new level.
+  claim if result is some(raise) and raise.reason != :start_search and not raise.height.is_cut_off {
+    raised = raise.height
+    (any height in around {
+      height.is_in(raised.search) and (raised.is_reflected or height > raised)
+    }) and every height in around { not height.is_level_with(raised) or height > raised }
+  }
+
+  // It starts one only if it can neither pass a search on nor reflect it.
+  claim if result is some(raise) and raise.reason == :start_search {
+    is_stuck = every height in around { height.is_in(own.search) }
+    is_all_echo = every height in around { height.is_reflected and not height.is_cut_off }
+    if is_stuck {
+      not awaits_echo or (is_all_echo and own.search.origin != own.junction)
+    } else {
+      is_all_echo
+    }
+  }
+
   if own.is_cut_off { return none }
   lowest = around.min() else return cut_off(own, :walled_in)
   if lowest < own { return none }
@@ -98,6 +117,7 @@ fn pass_on(own: Height, around: [Height], highest: Height) -> Raise {
 
 fn lowest_level_with(highest: Height, around: [Height]) -> Height {
   claim result.is_level_with(highest) and (result == highest or around.has(result))
+  claim every height in around { not height.is_level_with(highest) or result <= height }
 
   var lowest = highest
   for height in around {

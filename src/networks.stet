@@ -1,6 +1,6 @@
 // All the signs of a mine, and the three things that can happen to one. When they happen, in what
 // order and how often is up to the caller.
-part guarantees, proofs/networks, proofs/searches, proofs/cutoffs, proofs/arrows
+part guarantees, proofs/networks, proofs/searches, proofs/cutoffs, proofs/arrows, proofs/anchors
 
 import ./heights { Height, Junction, Reason, Search, survey }
 import ./mines { Mine, Place }
@@ -10,10 +10,33 @@ pub type Network {
   pub readonly signs: List<Sign>,
   held: Set<Height>,                     // every height that a sign has had
   sealed: ProofOnly<SpecSet<Junction>>,  // the junctions that are known to have no way out
+  pub readonly history: ProofOnly<History>,
 }
   claim is_truthful(@signs, @held)
   claim searches_are_sound(@signs, @held)
   claim cutoffs_are_real(@signs, @sealed)
+  claim unshaken_are_steady(@signs, @held, @history.shaken)
+
+  // Signs start at most one search for each time that one of them sees a closure.
+  claim @history.searches.size + @history.shaken.size() <= @history.closures_seen
+
+pub spec data History {
+  closures_seen: Int = 0,
+  searches: List<Search> = [],
+  // those who have seen a closure since they last started a search
+  shaken: SpecSet<Junction> = SpecSet<Junction>(),
+}
+
+// The history once a sign has handled an event, and stands at this height.
+pub spec fn History.after(self, event: Event, reason: Reason?, height: Height) -> History {
+  is_closure = event is :closed(_)
+  shaken = if is_closure { @shaken.with_key(height.junction) } else { @shaken }
+  History {
+    closures_seen: @closures_seen + Int(is_closure),
+    searches: if reason == :start_search { @searches + [height.search] } else { @searches },
+    shaken: if reason == :start_search { shaken.without(height.junction) } else { shaken },
+  }
+}
 
 // All that a sign believes about a neighbor was once true, and heights have only risen since.
 pub spec fn is_truthful(all: [Sign], held: Set<Height>) -> Bool {
@@ -87,7 +110,13 @@ pub fn Network.new(mine: Mine) -> Network {
   held = Set.of(surveyed)
   proof starts_truthful(mine, installed, surveyed, held)
   proof starts_sealed(mine, installed, surveyed, unreached(distances))
-  Network { signs: installed, held, sealed: proof_only(unreached(distances)) }
+  proof starts_steady(installed, held)
+  Network {
+    signs: installed,
+    held,
+    sealed: proof_only(unreached(distances)),
+    history: proof_only(History {}),
+  }
 }
 
 // All that the signs ask of the cables: that they don't make up a message, and don't deliver a
@@ -120,6 +149,7 @@ pub fn Network.handle(edit self, junction: Junction, event: Event) -> Reason? {
   }
 
   claim (result is none) == (@signs[junction].height == (old @signs)[junction].height)
+  claim identical(@history, (old @history).after(event, result, @signs[junction].height))
   claim every mine: Mine {
     if (old self).covers(mine) { @covers(mine) }
   }
@@ -162,7 +192,9 @@ pub fn Network.handle(edit self, junction: Junction, event: Event) -> Reason? {
   proof stays_truthful(step)
   proof searches_stay_sound(step)
   proof cutoffs_stay_real(step, @sealed)
+  proof unshaken_stay_steady(step, reason, @history)
   @sealed = proof_only(step.seal(@sealed))
+  @history = proof_only(@history.after(event, reason, @signs[junction].height))
   reason
 }
 

@@ -94,6 +94,11 @@ pub fn Sign.handle(edit self, event: Event) -> Reason? {
   }
 
   claim is_step(old self, event, self)
+  claim if result == :start_search {
+    @had_to_search(old @height, old @awaits_echo and event is not :closed(_))
+  }
+
+  claim result is none or result == :start_search or @height.is_cut_off or @has_joined_from_below()
 
   record(edit @links, event)
   if event is :closed(_) { @awaits_echo = false }
@@ -212,7 +217,36 @@ pub spec fn Sign.has_grounds(self, former: Height, awaited_echo: Bool) -> Bool {
   }
 }
 
-// All that the proofs about a network need to know of how a sign handles an event.
+// Whether it has started a search as a last resort, having been stranded at this height.
+pub spec fn Sign.had_to_search(self, former: Height, awaited_echo: Bool) -> Bool {
+  is_stuck = every _, link in @links { link.is_closed or link.heard.is_in(former.search) }
+  is_all_echo = every _, link in @links {
+    link.is_closed or (link.heard.is_reflected and not link.heard.is_cut_off)
+  }
+
+  not @height.is_cut_off
+    and @height.offset == 0
+    and @awaits_echo
+    and if is_stuck {
+      not awaited_echo or (is_all_echo and former.search.origin != former.junction)
+    } else {
+      is_all_echo
+    }
+}
+
+// Whether it's in an open neighbor's search, and below each open neighbor that's on its level.
+pub spec fn Sign.has_joined_from_below(self) -> Bool {
+  (any _, link in @links {
+    not link.is_closed
+      and link.heard.is_in(@height.search)
+      and (@height.is_reflected or link.heard > @height)
+  })
+    and every _, link in @links {
+      link.is_closed or not link.heard.is_level_with(@height) or link.heard > @height
+    }
+}
+
+// All that the proofs about shelter and arrows need to know of how a sign handles an event.
 pub spec fn is_step(before: Sign, event: Event, after: Sign) -> Bool {
   awaited_echo = before.awaits_echo and event is not :closed(_)
   is_recorded(before.links, event, after.links)
