@@ -73,3 +73,11 @@ pub proof fn the_rest_shelter(network: Network, junction: Junction) {
     arrows_descend(network, junction, network.signs.size)
   }
 }
+
+// The signs can't keep one another busy. They start at most one search for each time that one of
+// them sees a closure, and each rises at most twice for each search, and once more to shelter.
+pub proof fn raises_run_out(network: Network, junction: Junction) {
+  require junction < network.signs.size
+  claim network.history.searches.size <= network.history.closures_seen
+  claim network.history.raised.count_of(junction) <= 2 * network.history.searches.size + 1
+}

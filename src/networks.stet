@@ -1,6 +1,13 @@
 // All the signs of a mine, and the three things that can happen to one. When they happen, in what
 // order and how often is up to the caller.
-part guarantees, proofs/networks, proofs/searches, proofs/cutoffs, proofs/arrows, proofs/anchors
+part guarantees
+part histories
+part proofs/networks
+part proofs/searches
+part proofs/cutoffs
+part proofs/arrows
+part proofs/anchors
+part proofs/raises
 
 import ./heights { Height, Junction, Reason, Search, survey }
 import ./mines { Mine, Place }
@@ -16,27 +23,8 @@ pub type Network {
   claim searches_are_sound(@signs, @held)
   claim cutoffs_are_real(@signs, @sealed)
   claim unshaken_are_steady(@signs, @held, @history.shaken)
-
-  // Signs start at most one search for each time that one of them sees a closure.
   claim @history.searches.size + @history.shaken.size() <= @history.closures_seen
-
-pub spec data History {
-  closures_seen: Int = 0,
-  searches: List<Search> = [],
-  // those who have seen a closure since they last started a search
-  shaken: SpecSet<Junction> = SpecSet<Junction>(),
-}
-
-// The history once a sign has handled an event, and stands at this height.
-pub spec fn History.after(self, event: Event, reason: Reason?, height: Height) -> History {
-  is_closure = event is :closed(_)
-  shaken = if is_closure { @shaken.with_key(height.junction) } else { @shaken }
-  History {
-    closures_seen: @closures_seen + Int(is_closure),
-    searches: if reason == :start_search { @searches + [height.search] } else { @searches },
-    shaken: if reason == :start_search { shaken.without(height.junction) } else { shaken },
-  }
-}
+  claim raises_are_ranked(@signs, @held, @history)
 
 // All that a sign believes about a neighbor was once true, and heights have only risen since.
 pub spec fn is_truthful(all: [Sign], held: Set<Height>) -> Bool {
@@ -170,6 +158,11 @@ pub fn Network.handle(edit self, junction: Junction, event: Event) -> Reason? {
     }
   }
 
+  // One acknowledgment that gets through is enough.
+  claim if event is :acknowledged(neighbor, height) and height.junction == junction {
+    not @is_owed(height, neighbor)
+  }
+
   // A message stays genuine however long it's on its way.
   claim every from: Junction {
     every to: Junction {
@@ -193,6 +186,7 @@ pub fn Network.handle(edit self, junction: Junction, event: Event) -> Reason? {
   proof searches_stay_sound(step)
   proof cutoffs_stay_real(step, @sealed)
   proof unshaken_stay_steady(step, reason, @history)
+  proof raises_stay_ranked(step, reason, @history)
   @sealed = proof_only(step.seal(@sealed))
   @history = proof_only(@history.after(event, reason, @signs[junction].height))
   reason
