@@ -183,6 +183,7 @@ pub fn Network.handle(edit self, junction: Junction, event: Event) -> Reason? {
 
   spec step = Step { before, held_before, at: junction, event, after: @signs, held: @held }
   proof stays_truthful(step)
+  proof stays_acknowledged(step)  // Without this, the claim on `is_owed` takes a long search.
   proof searches_stay_sound(step)
   proof cutoffs_stay_real(step, @sealed)
   proof unshaken_stay_steady(step, reason, @history)

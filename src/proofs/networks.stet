@@ -92,3 +92,14 @@ proof fn stays_truthful(step: Step) {
   require step.is_valid()
   claim is_truthful(step.after, step.held)
 }
+
+// No acknowledgment is of a height above the present one, so a late one can't undo the latest.
+proof fn stays_acknowledged(step: Step) {
+  require step.is_valid()
+  claim every neighbor, link in step.before[step.at].links {
+    step.after[step.at].links.get(neighbor) is some(now)
+      and if link.acknowledged == step.before[step.at].height {
+        now.acknowledged == link.acknowledged
+      }
+  }
+}
