@@ -22,6 +22,18 @@ test "messages are lost, duplicated and delayed as often as asked" {
   expect Set.of(arrivals) == Set.of([2, 3, 4])
 }
 
+test "a chance of 100% is a certainty" {
+  var losing = Cables(Faults { loss: 100 }, 1), doubling = Cables(Faults { duplication: 100 }, 1)
+  for _ in 0..1000 {
+    expect losing.send(drift, 0) == [] and doubling.send(drift, 0) == [1, 1]
+  }
+}
+
+test "a repeat comes one tick after the longest round trip" {
+  cables = Cables(Faults { delay: Delay { shortest: 2, longest: 4 } }, 1)
+  expect cables.repeat_time(drift, 10) == 19
+}
+
 test "an outage stops one cable, from its start until its end" {
   var cables = with_outages([Outage { start: 5, end: 8 }])
   time = each(4..=8)
@@ -29,6 +41,7 @@ test "an outage stops one cable, from its start until its end" {
   expect cables.send(drift, time).is_empty() != works
   expect cables.receive(drift, time) == works
   expect cables.receive(Passage(1, 2), time)
+  expect cables.traffic == Traffic { sent: 1, lost: if works { 0 } else { 2 } }
 }
 
 test "a repeat waits out overlapping outages, in whatever order they're given" {

@@ -74,10 +74,20 @@ test "the final table says where there's a shorter way out than the arrows'" wit
   })
 }
 
+test "a chamber that loses its only passage shelters at once" with scenarios {
+  with_tool(() => {
+    output = run_command("map -", input: "passage c e f\nclose e f at 4").stdout
+    expect output.contains("4  e        -> c        sees the way to f closed\n")
+    expect output.contains("4  f        SHELTER     sees the way to e closed, has no passage left")
+  })
+}
+
 test "--heights shows each new height" with scenarios {
   with_tool(() => {
     output = run_command("--heights map fall").stdout
     expect output.contains("reflects the search [round 1 from b, reflected, 0]")
+    expect output.contains("starts a search [round 1 from b, outward, 0]")
+    expect output.contains("hears of the cutoff [cut off]")
   })
 }
 

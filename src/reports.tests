@@ -40,6 +40,11 @@ test "a closure splits those who shelter, unless there's a way around it" {
     == "  1, 3, 5\n  2, 4, 6\n  7\n"
 }
 
+test "each count of messages has its own label" {
+  expect messages(Traffic { sent: 9, lost: 2, duplicated: 1 }, none, true)
+    == "Messages: 9 sent, 2 lost, 1 duplicated.\n"
+}
+
 // Signs that point anywhere, to reach the mistakes that real signs seldom make.
 fn random_displays(edit rng: random.Rng, mine: Mine) -> List<Display> {
   shelter_percent = rng.below(100)

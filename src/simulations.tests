@@ -23,9 +23,17 @@ fn has_dead_cable(study: Study) -> Bool {
 fn run(study: Study, seed: Int = 1) -> Run {
   var simulation = Simulation(study, seed), entries = List<Entry>()
   var noticed = Set<(Junction, Junction)>()
+  var shown = simulation.network.signs.map(sign => sign.display())
   while simulation.advance() is some(entry) {
     entries.push(entry)
+    if entry.change is :closure(closure) { expect entry.time == closure.time }
     :reaction(reaction) = entry.change else continue
+
+    // The timeline leaves out no change of any sign.
+    expect reaction.before == shown[reaction.junction]
+    shown[reaction.junction] = reaction.after
+    expect shown == simulation.network.signs.map(sign => sign.display())
+
     if reaction.event is :closed(neighbor) { noticed.add((reaction.junction, neighbor)) }
     match reaction.after {
       :arrow(to) => expect not noticed.has((reaction.junction, to))

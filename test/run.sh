@@ -28,3 +28,10 @@ expect_text err 'no such file or folder'
 
 expect_exit 0 "$PROGRAM" --help
 expect_text out usage
+
+expect_exit 2 "$PROGRAM" --seed soon study
+
+if [ -w /dev/full ]; then
+  expect_exit 3 sh -c '"$PROGRAM" study > /dev/full'
+  expect_text err 'the output is incomplete'
+fi
