@@ -22,6 +22,8 @@ pub type Network {
   claim is_truthful(@signs, @held)
   claim searches_are_sound(@signs, @held)
   claim cutoffs_are_real(@signs, @sealed)
+
+  // Each search uses up a closure, and each raise a rung of some search.
   claim unshaken_are_steady(@signs, @held, @history.shaken)
   claim @history.searches.size + @history.shaken.size() <= @history.closures_seen
   claim raises_are_ranked(@signs, @held, @history)

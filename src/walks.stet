@@ -69,12 +69,7 @@ pub fn outcomes(mine: Mine, closed: Set<Passage>, displays: [Display]) -> List<O
 
   distances = mine.distances(closed)
   var known: List<Walk?> = List.filled(displays.size, none)
-  for start in 0..displays.size {
-    invariant is_traced(displays, closed, known)
-    invariant every earlier in 0..start { known[earlier] is not none }
-
-    walk_from(start, displays, closed, edit known)
-  }
+  for start in 0..displays.size { walk_from(start, displays, closed, edit known) }
 
   found = List.filled_by(displays.size, start => Outcome {
     display: displays[start],

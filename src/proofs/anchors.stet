@@ -56,13 +56,7 @@ proof fn starts_steady(all: [Sign], held: Set<Height>) {
 
   claim unshaken_are_steady(all, held, SpecSet<Junction>())
 
-  prove every sign in all { is_steady(all, held, sign) } by {
-    prove every _, link in sign.links {
-      if not link.is_closed and link.heard < sign.height and not sign.height.is_cut_off {
-        is_anchor(all, held, link.heard, sign.height)
-      }
-    }
-  }
+  prove every sign in all { is_steady(all, held, sign) }
 }
 
 // Whether the step is valid, and its sign rose for this reason, or else stayed where it was.

@@ -23,22 +23,11 @@ spec fn raises_are_ranked(all: [Sign], held: Set<Height>, history: History) -> B
     }
 }
 
-proof fn later_search_is_higher(searches: [Search], earlier: Search, later: Search) {
-  require earlier < later and searches.has(later)
-  claim searches_up_to(searches, earlier) < searches_up_to(searches, later)
-}
-
 proof fn raise_climbs(step: Step, searches: [Search]) {
   require step.is_valid() and step.after[step.at].height != step.before[step.at].height
   require step.after[step.at].height.search == survey
     or searches.has(step.after[step.at].height.search)
   claim rung(searches, step.before[step.at].height) < rung(searches, step.after[step.at].height)
-
-  former = step.before[step.at].height
-  raised = step.after[step.at].height
-  if raised.search != former.search {
-    later_search_is_higher(searches, former.search, raised.search)
-  }
 }
 
 proof fn raises_stay_ranked(step: Step, reason: Reason?, history: History) {

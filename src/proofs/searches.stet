@@ -176,6 +176,8 @@ proof fn children_have_reflected(step: Step, parent: Height, child: Height) {
     prove sees_in(step.before, child.junction, step.at, child.search)
     heard = step.after[step.at].links[child.junction].heard
     prove step.held_before.has(heard) and heard.junction == child.junction
+
+    // The child has risen within this search, which it can only do by reflecting it.
     prove heard.is_in(child.search) and heard > child
     prove heard.is_reflected
   }

@@ -56,7 +56,6 @@ proof fn ends_played_out(simulation: Simulation) {
           or simulation.study.faults.kills(Passage(junction, neighbor)))
     }
   } by {
-    prove link.is_closed == simulation.network.knows_closed(junction, neighbor)
     prove not simulation.overlooks(:notice_closure(junction, neighbor))
     prove not simulation.overlooks(:repeat(sign.height, neighbor))
   }

@@ -86,12 +86,6 @@ proof fn is_judged_fairly(
 
   claim outcome.is_right() == is_well_directed(mine, closed, displays, from)
 
-  prove every passages: Int {
-    if gets_out(displays, closed, from, passages) { outcome.walk.ending is :exit(_) }
-  } by {
-    traced_walks_are_real(displays, closed, known, from, passages)
-  }
-
   traced_walks_are_real(displays, closed, known, from, outcome.walk.passages)
   if outcome.shortest is some(fewest) { prove mine.can_leave(closed, from, fewest) }
 }
