@@ -8,6 +8,10 @@ import ./heights { Junction }
 pub data Passage { low: Junction, high: Junction }
 
 pub fn Passage.new(a: Junction, b: Junction) -> Passage {
+  // Every claim about a closure relies on this.
+  claim result.low <= result.high
+  claim (result.low, result.high) == (a, b) or (result.low, result.high) == (b, a)
+
   Passage { low: min(a, b), high: max(a, b) }
 }
 
