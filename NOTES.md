@@ -28,5 +28,7 @@
 - A sign repeats an unacknowledged height one tick after the longest round trip. Repeats that would
   go into a jammed or cut cable are skipped and not counted, and resume as a jam ends. So a run ends
   even with `lose 100%` or an endless jam, and says if its messages never settle.
+- The exit code goes by what the signs show. It's 0 if they're all right, even if a dead cable keeps
+  messages from settling. A junction with no way out is misled by any arrow, even one to a shelter.
 - A message is lost if its cable is down when it's sent, or when it would arrive.
 - The same input and seed always give the same output. The seed is 1 unless it's given.
