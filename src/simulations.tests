@@ -1,5 +1,5 @@
 import random
-import ./cables { Outage }
+import ./cables { Outage, Traffic }
 import ./helpers { random_faults, random_study, study_of, random_study_with_dead_cables }
 import ./models
 
@@ -126,4 +126,12 @@ test "the signs catch up when an outage ends" {
 test "a message that's on its way when its passage closes is lost" {
   cut = run(study_of("passage 0 1 2\nexit 0\nclose 0 1 at 5\nclose 1 2 at 6 noticed after 9 9"))
   expect cut.raises() == [(1, :start_search), (1, :walled_in), (2, :walled_in)]
+}
+
+test "a repeat that falls due after its cable is cut isn't sent, or counted" {
+  // Junction 1 announces at 5, and would repeat that at 8.
+  study = study_of("passage 0 1 2\nexit 0\nclose 0 1 at 5\nclose 1 2 at 6 noticed after 9 9")
+  var simulation = Simulation(study, 1)
+  while simulation.advance() is not none {}
+  expect simulation.cables.traffic == Traffic { sent: 1, lost: 1 }
 }
