@@ -21,6 +21,13 @@ pub data Faults {
   outages: Map<Passage, List<Outage>> = Map(),
 }
 
+// Whether this cable is jammed or cut at this time.
+pub spec fn Faults.is_down(self, passage: Passage, time: Int) -> Bool {
+  @outages.get(passage) is some(outages) and any outage in outages {
+    outage.start <= time and not (outage.end is some(end) and end <= time)
+  }
+}
+
 // Whether this cable has stopped working for good by this time.
 pub spec fn Faults.is_dead_by(self, passage: Passage, time: Int) -> Bool {
   @outages.get(passage) is some(outages)

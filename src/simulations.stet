@@ -111,6 +111,12 @@ fn Simulation.perform(edit self, task: Task) -> Change? {
   proved require is_genuine(task, @study, @closed, @network)
   claim not @overlooks(task)
 
+  // No repeat goes into a cable that's jammed or cut, so none is counted either.
+  claim if task is :repeat(height, to)
+      and @cables.faults.is_down(Passage(height.junction, to), @agenda.now) {
+    @cables.traffic == old @cables.traffic
+  }
+
   match task {
     :close(closure) => {
       @close(closure)
