@@ -63,6 +63,12 @@ pub fn Cables.cut(edit self, passage: Passage, now: Int) {
   @faults.outages.get_or_insert(passage, []).push(Outage { start: now, end: none })
 }
 
+pub fn Cables.is_up(self, passage: Passage, now: Int) -> Bool {
+  claim result == not @faults.is_down(passage, now)
+
+  @outage_at(passage, now) is none
+}
+
 // Sends a message, and returns when each copy of it will reach the far end.
 pub fn Cables.send(edit self, passage: Passage, now: Int) -> List<Int> {
   claim every time in result {
@@ -70,7 +76,7 @@ pub fn Cables.send(edit self, passage: Passage, now: Int) -> List<Int> {
   }
 
   @traffic.sent += 1
-  if @outage_at(passage, now) is not none or @happens(@faults.loss) {
+  if not @is_up(passage, now) or @happens(@faults.loss) {
     @traffic.lost += 1
     return []
   }
@@ -84,7 +90,7 @@ pub fn Cables.send(edit self, passage: Passage, now: Int) -> List<Int> {
 pub fn Cables.receive(edit self, passage: Passage, now: Int) -> Bool {
   claim if @faults.is_dead_by(passage, now) { not result }
 
-  if @outage_at(passage, now) is none { return true }
+  if @is_up(passage, now) { return true }
   @traffic.lost += 1
   false
 }

@@ -126,7 +126,15 @@ fn Simulation.perform(edit self, task: Task) -> Change? {
     :deliver(from, to, event) => :reaction(try @deliver(from, to, event))
     :repeat(height, to) => {
       // A newer height has repeats of its own.
-      if @network.signs[height.junction].height == height { @announce(height.junction, to) }
+      if @network.signs[height.junction].height != height { return none }
+
+      // The cable may have been cut since this was scheduled.
+      if @cables.is_up(Passage(height.junction, to), @agenda.now) {
+        @announce(height.junction, to)
+      } else {
+        @schedule_repeat(height, to)
+      }
+
       none
     }
   }
@@ -188,7 +196,13 @@ fn Simulation.announce(edit self, from: Junction, to: Junction) {
   if not @network.signs[from].owes(to) { return }
   height = @network.signs[from].height
   @send(from, to, :announced(height))
-  if @cables.repeat_time(Passage(from, to), @agenda.now) is some(time) {
+  @schedule_repeat(height, to)
+}
+
+fn Simulation.schedule_repeat(edit self, height: Height, to: Junction) {
+  claim not @overlooks(:repeat(height, to))
+
+  if @cables.repeat_time(Passage(height.junction, to), @agenda.now) is some(time) {
     @agenda.schedule(time, :repeat(height, to))
   }
 }
