@@ -82,3 +82,22 @@ test "a damaged study is read or refused, without a panic" (position: u16, new_b
   if new_byte is some(byte) { text[index] = byte } else { text.truncate(index) }
   study.add_lines(text) catch e { expect 1 <= e.number <= text.split('\n').count() }
 }
+
+// Unicode's mandatory line breaks, at any of which an editor may start a new line.
+const breaks: List<Text> = ["\n", "\r\n", "\r", "\u{B}", "\u{C}", "\u{85}", "\u{2028}", "\u{2029}"]
+
+// Each of these would be valid if it were joined to the one before.
+const drifts = "passage a b\npassage c d\npassage e f"
+
+test "no line is dropped or joined to another, whatever ends the one before" {
+  lines = each(every_statement, drifts).lines()
+  at = each(1..lines.size)
+  ending = each("", " ", " # a note") + breaks[each(0..breaks.size)]
+  var study = Study {}
+  study.add_lines("{lines[..at].join("\n")}{ending}{lines[at..].join("\n")}") catch e {
+    expect e.number == at and not ending.ends_with("\n")
+    return
+  }
+
+  expect study == study_of(lines.join("\n"))
+}
