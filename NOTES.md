@@ -18,6 +18,8 @@
 6. Messages do settle, however they're lost, repeated or reordered, unless a cable never works again.
 
 ## Other rules
+- Lines end with LF or CR LF. Any other break inside one, such as a lone CR, is refused, even in a
+  comment.
 - A map has to have an exit. A junction that the map never joins to one shows shelter from the start.
 - An exit never closes. To lose one, close the passages that lead to it.
 - A passage is named by its two ends, so a second one between the same junctions is refused, as is

@@ -51,6 +51,11 @@ pub fn Study.add_lines(edit self, text: [u8]) {
 }
 
 fn Study.add_line(edit self, line: [u8]) {
+  // What follows a break looks like a line of its own, even if a comment would swallow it.
+  if line.trim().utf8_lossy().char_list().any(is_line_break) {
+    fail mistake("a line has to end with LF or CR LF")
+  }
+
   text = line.cut('#').0.utf8() else fail mistake("the line isn't UTF-8")
   words = text.words().list()
   if words.any(word => word.char_list().any(c => c.is_unsafe_to_print())) {
@@ -118,6 +123,8 @@ fn Study.passage(self, a: Str, b: Str) -> Passage {
   if not @mine.passages.has(passage) { fail mistake("there's no passage between {a} and {b}") }
   passage
 }
+
+fn is_line_break(c: Char) -> Bool { c is '\n'..='\r' | '\u{85}' | '\u{2028}' | '\u{2029}' }
 
 fn delay(shortest_word: Str, longest_word: Str) -> Delay {
   shortest = number(shortest_word, 1, max_ticks)

@@ -101,3 +101,8 @@ test "no line is dropped or joined to another, whatever ends the one before" {
 
   expect study == study_of(lines.join("\n"))
 }
+
+test "a comment may be in any encoding, and a page break may have a line to itself" {
+  expect refusal(concat(["# S", [252], "d ", [133]])) == "accepted"
+  expect refusal("\u{C}\r") == "accepted"
+}
