@@ -210,3 +210,11 @@ test "closures aren't lost in a comment, in a file whose lines end with CR alone
       == refused("standard input, line 1: a line has to end with LF or CR LF")
   })
 }
+
+test "a name that looks the same on two lines doesn't split the map" with scenarios {
+  twin = each("Süd\u{A0}", "Süd\u{200B}", "Su\u{308}d")
+  with_tool(() => {
+    output = run_command("--summary", input: "passage out Süd\npassage {twin} b\nexit out").stdout
+    expect output.contains("Directed to shelter\n  nobody\n")
+  })
+}
