@@ -1,3 +1,4 @@
+import unicode
 import ./helpers { study_of }
 
 // Why this is refused, as the third line of a study.
@@ -105,4 +106,37 @@ test "no line is dropped or joined to another, whatever ends the one before" {
 test "a comment may be in any encoding, and a page break may have a line to itself" {
   expect refusal(concat(["# S", [252], "d ", [133]])) == "accepted"
   expect refusal("\u{C}\r") == "accepted"
+}
+
+fn chars_where(is_wanted: fn(Char) -> Bool) -> List<Char> {
+  var found = List<Char>()
+  for code in 0..=0x10FFFF {
+    if Char.of(u32(code)) is some(c) and is_wanted(c) { found.push(c) }
+  }
+
+  found
+}
+
+test "any space separates words as a plain one does" {
+  for space in chars_where(c => c.is_space() and not c.is_unsafe_to_print()) {
+    expect study_of(every_statement.replace(" ", "{space}")) == study_of(every_statement)
+  }
+}
+
+test "an invisible character makes no difference, wherever it is" {
+  for unseen in chars_where(c => unicode.is_default_ignorable(c) and not c.is_unsafe_to_print()) {
+    expect study_of("passage a bc\n{unseen}passage b{unseen}c {unseen} d{unseen}")
+      == study_of("passage a bc d")
+  }
+}
+
+test "a letter names the same junction, whether it's typed as one character or several" {
+  for letter in chars_where(c => unicode.is_letter(c) and unicode.nfd("{c}") != "{c}") {
+    expect study_of("passage a {letter}\npassage {unicode.nfd("{letter}")} b")
+      == study_of("passage a {letter} b")
+  }
+}
+
+test "names that look different are different junctions" {
+  expect study_of("passage Süd Sud süd m2 m² 1 ①").mine.places.size == 7
 }
