@@ -20,6 +20,8 @@
 ## Other rules
 - Lines end with LF or CR LF. Any other break inside one, such as a lone CR, is refused, even in a
   comment.
+- Any Unicode space separates words, and invisible characters such as a byte-order mark are dropped.
+  An accent may be typed with its letter or after it. Otherwise names match exactly, in case too.
 - A map has to have an exit. A junction that the map never joins to one shows shelter from the start.
 - An exit never closes. To lose one, close the passages that lead to it.
 - A passage is named by its two ends, so a second one between the same junctions is refused, as is

@@ -1,4 +1,5 @@
 // A study is a tunnel map and what goes wrong in it. README.md gives the format that this reads.
+import unicode
 import ./cables { Delay, Faults, Outage }
 import ./heights { Junction }
 import ./mines { Mine, Passage }
@@ -45,23 +46,13 @@ table Statement | usage: Str {
 
 // Adds a file's lines to the study, so that a later file can build on an earlier one's map.
 pub fn Study.add_lines(edit self, text: [u8]) {
-  for index, line in (text.strip_prefix("\u{FEFF}") else text).split('\n').list() {
+  for index, line in text.split('\n').list() {
     @add_line(line) catch e { fail InvalidLine { number: index + 1, message: e.message } }
   }
 }
 
 fn Study.add_line(edit self, line: [u8]) {
-  // What follows a break looks like a line of its own, even if a comment would swallow it.
-  if line.trim().utf8_lossy().char_list().any(is_line_break) {
-    fail mistake("a line has to end with LF or CR LF")
-  }
-
-  text = line.cut('#').0.utf8() else fail mistake("the line isn't UTF-8")
-  words = text.words().list()
-  if words.any(word => word.char_list().any(c => c.is_unsafe_to_print())) {
-    fail mistake("the line has a control character")
-  }
-
+  words = unicode.words(visible_text(line))
   keyword = words.first() else return
   statement = Statement.from_name(keyword) else {
     keywords = Statement.all.map(known => known.name).join(", ")
@@ -122,6 +113,26 @@ fn Study.passage(self, a: Str, b: Str) -> Passage {
   passage = Passage(@junction(a), @junction(b))
   if not @mine.passages.has(passage) { fail mistake("there's no passage between {a} and {b}") }
   passage
+}
+
+// What a person sees before any comment, spelled so that a name matches wherever it looks the same.
+fn visible_text(line: [u8]) -> Text {
+  // What follows a break looks like a line of its own, even if a comment would swallow it.
+  if line.trim().utf8_lossy().char_list().any(is_line_break) {
+    fail mistake("a line has to end with LF or CR LF")
+  }
+
+  text = line.cut('#').0.utf8() else fail mistake("the line isn't UTF-8")
+  var visible = ""
+  for c in text.chars {
+    if c.is_unsafe_to_print() and not c.is_space() {
+      fail mistake("the line has a control character")
+    }
+
+    if not unicode.is_default_ignorable(c) { visible.push_char(c) }
+  }
+
+  unicode.nfc(visible)
 }
 
 fn is_line_break(c: Char) -> Bool { c is '\n'..='\r' | '\u{85}' | '\u{2028}' | '\u{2029}' }
