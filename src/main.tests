@@ -218,3 +218,14 @@ test "a name that looks the same on two lines doesn't split the map" with scenar
     expect output.contains("Directed to shelter\n  nobody\n")
   })
 }
+
+test "the timeline's columns line up when a name has wide characters" with scenarios {
+  with_tool(() => {
+    output = run_command(
+      "",
+      input: "passage out 北坑道北坑道 b\nexit out\nclose out 北坑道北坑道 at 1",
+    ).stdout
+    expect output.contains("1  北坑道北坑道  -> b             sees")
+    expect output.contains("2  b             -> 北坑道北坑道  reflects")
+  })
+}
