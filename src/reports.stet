@@ -13,7 +13,10 @@ pub type Report { mine: read Mine, shows_heights: Bool, name_width: Int }
 
 pub fn Report.new(mine: Mine, shows_heights: Bool) -> Report {
   var name_width = "SHELTER".size
-  for place in mine.places { name_width = max(name_width, place.name.char_count()) }
+  for place in mine.places {
+    name_width = max(name_width, unicode.display_width(place.name))
+  }
+
   Report { mine, shows_heights, name_width }
 }
 
@@ -43,8 +46,8 @@ fn Report.reaction(self, reaction: Reaction) -> Text {
     remarks.push("turns from {@mine.name(former)}")
   }
 
-  name = @mine.name(reaction.junction).pad_end(@name_width)
-  display = @display(reaction.after).pad_end(@name_width + "-> ".size)
+  name = unicode.pad_end(@mine.name(reaction.junction), @name_width)
+  display = unicode.pad_end(@display(reaction.after), @name_width + "-> ".size)
   "{name}  {display}  {remarks.join(", ")}"
 }
 
