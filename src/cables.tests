@@ -55,3 +55,27 @@ test "nothing is repeated on a cable that will never work" {
   expect not cables.receive(drift, 3) and cables.repeat_time(drift, 3) is none
   expect Cables(Faults { loss: 100 }, 1).repeat_time(drift, 0) is none
 }
+
+type Tick = Int where 0 <= it <= 20
+
+test "a cable is down just when one of its outages says so" (
+  spans: List<(Tick, Tick?)>,
+  cut: Tick?,
+) {
+  var outages = spans.map(((start, extra)) => Outage { start, end: extra.map(n => start + 1 + n) })
+  var cables = with_outages(outages)
+  if cut is some(start) {
+    cables.cut(drift, start)
+    outages.push(Outage { start, end: none })
+  }
+
+  var works = List.filled(50, true)
+  for outage in outages {
+    for time in outage.start..(outage.end else 50) { works[time] = false }
+  }
+
+  for now in 0..45 {
+    expect cables.is_up(drift, now) == works[now]
+    expect cables.repeat_time(drift, now) == works[now + 3..].find(true).map(wait => now + 3 + wait)
+  }
+}
