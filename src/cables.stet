@@ -1,16 +1,9 @@
 // The cables between neighboring signs, and the ways in which they fail.
 import random
 import ./mines { Passage }
+import ./outages { Outage, are_apart, covering, merged }
 
 pub type Percent = Int where 0 <= it <= 100
-
-// A cable carries nothing in either direction from `start` until just before `end`, if there's one.
-pub data Outage { start: Int, end: Int? }
-
-fn Outage.covers(self, time: Int) -> Bool {
-  end = @end else return @start <= time
-  @start <= time < end
-}
 
 pub data Delay { shortest: Int, longest: Int } where 1 <= shortest <= longest
 
@@ -23,15 +16,12 @@ pub data Faults {
 
 // Whether this cable is jammed or cut at this time.
 pub spec fn Faults.is_down(self, passage: Passage, time: Int) -> Bool {
-  @outages.get(passage) is some(outages) and any outage in outages {
-    outage.start <= time and not (outage.end is some(end) and end <= time)
-  }
+  @outages.get(passage) is some(spans) and outages.is_down(spans, time)
 }
 
 // Whether this cable has stopped working for good by this time.
 pub spec fn Faults.is_dead_by(self, passage: Passage, time: Int) -> Bool {
-  @outages.get(passage) is some(outages)
-    and any outage in outages { outage.start <= time and outage.end is none }
+  @outages.get(passage) is some(spans) and outages.is_dead_by(spans, time)
 }
 
 // Whether there's a time after which this cable never carries anything again.
@@ -46,21 +36,40 @@ pub type Cables {
   pub readonly faults: Faults,
   rng: random.Rng,
 }
+  // So a cable's outages can be searched by halves, however many it has.
+  claim every _, spans in @faults.outages { are_apart(spans) }
 
-pub fn Cables.new(take faults: Faults, seed: Int) -> Cables {
-  Cables { faults, rng: random.new(seed) }
-}
-
-pub fn Cables.cut(edit self, passage: Passage, now: Int) {
-  claim @faults.loss == old @faults.loss
-  claim every other: Passage {
+pub fn Cables.new(faults: Faults, seed: Int) -> Cables {
+  claim every passage: Passage { result.faults.kills(passage) == faults.kills(passage) }
+  claim every passage: Passage {
     every time: Int {
-      @faults.is_dead_by(other, time)
-        == ((old @faults).is_dead_by(other, time) or (other == passage and now <= time))
+      result.faults.is_down(passage, time) == faults.is_down(passage, time)
     }
   }
 
-  @faults.outages.get_or_insert(passage, []).push(Outage { start: now, end: none })
+  var by_passage = Map<Passage, List<Outage>>()
+  for passage, spans in faults.outages { by_passage[passage] = merged(spans) }
+
+  Cables { faults: Faults { ..faults, outages: by_passage }, rng: random.new(seed) }
+}
+
+pub fn Cables.cut(edit self, passage: Passage, now: Int) {
+  claim @faults.is_dead_by(passage, now)
+  claim every other: Passage {
+    @faults.kills(other) == (other == passage or (old @faults).kills(other))
+  }
+
+  claim every other: Passage {
+    every time: Int {
+      @faults.is_down(other, time)
+          == ((old @faults).is_down(other, time) or (other == passage and now <= time))
+        and (@faults.is_dead_by(other, time) or not (old @faults).is_dead_by(other, time))
+    }
+  }
+
+  edit spans = @faults.outages.get_or_insert(passage, [])
+  spans.push(Outage { start: now, end: none })
+  spans = merged(spans)
 }
 
 pub fn Cables.is_up(self, passage: Passage, now: Int) -> Bool {
@@ -99,17 +108,20 @@ pub fn Cables.receive(edit self, passage: Passage, now: Int) -> Bool {
 // trip. Repeats that an outage would swallow are skipped, so it's none if the cable is dead for
 // good.
 pub fn Cables.repeat_time(self, passage: Passage, now: Int) -> Int? {
-  claim if result is some(time) { time > now } else { @faults.kills(passage) }
+  claim if result is some(time) {
+    time > now and not @faults.is_down(passage, time)
+  } else {
+    @faults.kills(passage)
+  }
 
   if @faults.loss == 100 { return none }
-  var time = now + 2 * @faults.delay.longest + 1
-  while @outage_at(passage, time) is some(outage) { time = try outage.end }
-  time
+  due = now + 2 * @faults.delay.longest + 1
+  outage = @outage_at(passage, due) else return due
+  outage.end
 }
 
 fn Cables.outage_at(self, passage: Passage, time: Int) -> Outage? {
-  outages = try @faults.outages.get(passage)
-  try outages.first_where(outage => outage.covers(time))
+  covering(try @faults.outages.get(passage), time)
 }
 
 fn Cables.happens(edit self, chance: Percent) -> Bool { @rng.below(100) < chance }

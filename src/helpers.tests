@@ -1,7 +1,8 @@
 import random
-import ./cables { Delay, Faults, Outage }
+import ./cables { Delay, Faults }
 import ./heights { Junction }
 import ./mines { Mine, Passage }
+import ./outages { Outage }
 import ./studies { Closure, End, Study }
 
 // Builds a mine whose junctions are named by their numbers, and whose first few are its exits.

@@ -1,7 +1,8 @@
 import random
-import ./cables { Outage, Traffic }
+import ./cables { Traffic }
 import ./helpers { random_faults, random_study, study_of, random_study_with_dead_cables }
 import ./models
+import ./outages { Outage }
 
 data Run { entries: List<Entry>, displays: List<Display> }
 

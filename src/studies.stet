@@ -1,8 +1,9 @@
 // A study is a tunnel map and what goes wrong in it. README.md gives the format that this reads.
 import unicode
-import ./cables { Delay, Faults, Outage }
+import ./cables { Delay, Faults }
 import ./heights { Junction }
 import ./mines { Mine, Passage }
+import ./outages { Outage }
 
 // This leaves a run room to add up billions of the longest times without overflow.
 const max_ticks = 1_000_000_000
