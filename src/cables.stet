@@ -84,6 +84,20 @@ pub fn Cables.send(edit self, passage: Passage, now: Int) -> List<Int> {
     now + @faults.delay.shortest <= time <= now + @faults.delay.longest
   }
 
+  // Only a fault loses or duplicates it, and a certain fault always does.
+  claim if @faults.is_down(passage, now) or @faults.loss == 100 {
+    result.is_empty()
+  } else {
+    @faults.loss > 0 or not result.is_empty()
+  }
+
+  claim result.size <= if @faults.duplication == 0 { 1 } else { 2 }
+  claim @faults.duplication < 100 or result.size != 1
+
+  claim @traffic.sent == old @traffic.sent + 1
+    and @traffic.lost == old @traffic.lost + Int(result.is_empty())
+    and @traffic.duplicated == old @traffic.duplicated + Int(result.size == 2)
+
   @traffic.sent += 1
   if not @is_up(passage, now) or @happens(@faults.loss) {
     @traffic.lost += 1
@@ -97,7 +111,8 @@ pub fn Cables.send(edit self, passage: Passage, now: Int) -> List<Int> {
 
 // Returns whether a message that reaches the far end now is received.
 pub fn Cables.receive(edit self, passage: Passage, now: Int) -> Bool {
-  claim if @faults.is_dead_by(passage, now) { not result }
+  claim result == not @faults.is_down(passage, now)
+  claim @traffic.lost == old @traffic.lost + Int(not result)
 
   if @is_up(passage, now) { return true }
   @traffic.lost += 1

@@ -41,6 +41,14 @@ pub type Simulation {
     @cables.faults.kills(passage) == (@closed.has(passage) or @study.faults.kills(passage))
   }
 
+  // Until then, a cable is down just when the study jams it.
+  claim every passage: Passage {
+    every time: Int {
+      @closed.has(passage)
+        or @cables.faults.is_down(passage, time) == @study.faults.is_down(passage, time)
+    }
+  }
+
   // No sign sees a closure that hasn't happened.
   claim every near: Junction {
     every far: Junction {
