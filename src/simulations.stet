@@ -98,6 +98,14 @@ pub fn Simulation.advance(edit self) -> Entry? {
 pub fn Simulation.outcomes(self, mine: Mine) -> List<Outcome> {
   proved require identical(mine, @study.mine)
 
+  // Every junction is judged, by what its sign shows now and the passages that have really closed.
+  spec shown = result.map(outcome => outcome.display)
+  claim result.size == mine.places.size and @shows(shown)
+  claim every junction, outcome in result {
+    outcome.is_right() == walks.is_well_directed(mine, @closed, shown, junction)
+      and outcome.has_shortest(mine, @closed, junction)
+  }
+
   // Once messages settle, nobody is misled.
   claim if @is_played_out() and networks.is_acknowledged(@network) {
     every outcome in result { outcome.is_right() }

@@ -59,6 +59,15 @@ pub spec fn is_well_directed(
   }
 }
 
+// Whether there's a way out from this junction of the length that's given, and no shorter one.
+pub spec fn Outcome.has_shortest(self, mine: Mine, closed: Set<Passage>, from: Junction) -> Bool {
+  opaque
+
+  every passages: Int {
+    mine.can_leave(closed, from, passages) == (@shortest is some(fewest) and fewest <= passages)
+  }
+}
+
 // Returns the outcome for someone at each junction.
 pub fn outcomes(mine: Mine, closed: Set<Passage>, displays: [Display]) -> List<Outcome> {
   claim result.size == displays.size
@@ -66,6 +75,8 @@ pub fn outcomes(mine: Mine, closed: Set<Passage>, displays: [Display]) -> List<O
     outcome.display == displays[junction]
       and outcome.is_right() == is_well_directed(mine, closed, displays, junction)
   }
+
+  claim every junction, outcome in result { outcome.has_shortest(mine, closed, junction) }
 
   distances = mine.distances(closed)
   var known: List<Walk?> = List.filled(displays.size, none)
