@@ -7,6 +7,11 @@
   don't, even if they were already on their way.
 - **Does showing "shelter" count as raising?** We assume so. A sign that hears of a cutoff keeps its
   arrow until its last downhill neighbor has gone to shelter too.
+- **Does a sign see all of a tick's closures before it acts?** We assume not. It takes a tick's
+  events one at a time, and messages that are due come before a closure that it sees with no lag. So
+  it may turn toward a passage that closed in that tick, and away again within the tick.
+- **Can a name have `#` in it?** We assume not, so `passage ramp room#1 room#2` is read, with no
+  warning, as `passage ramp room`. A comment could instead have to start a word.
 
 ## Rules that must always hold
 1. A sign never points into a passage that it knows is closed.
@@ -36,3 +41,5 @@
   messages from settling. A junction with no way out is misled by any arrow, even one to a shelter.
 - A message is lost if its cable is down when it's sent, or when it would arrive.
 - The same input and seed always give the same output. The seed is 1 unless it's given.
+- "The last change" is the timeline's last line, even if that's a sign that sees a closure and stays
+  as it is.

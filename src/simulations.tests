@@ -68,6 +68,17 @@ test "only the arrows that led to a closure turn around" {
   expect ring.displays == [:exit, :arrow(2), :arrow(3), :arrow(4), :arrow(5), :arrow(0)]
 }
 
+test "a sign that a closure strands beside a neighbor's search joins it" {
+  joined =
+    run(study_of("passage 0 1 2 3 4\npassage 2 5\nexit 0 4 5\nclose 0 1 at 1\nclose 2 5 at 9"))
+  expect joined.raises() == [(1, :start_search), (2, :pass_search)]
+}
+
+test "a sign sees two closures in the same tick one at a time" {
+  both = run(study_of("passage 0 1 2 0\nexit 0\nclose 0 1 at 1\nclose 1 2 at 1"))
+  expect both.raises() == [(1, :start_search), (1, :walled_in)]
+}
+
 test "a loop of chambers that's cut off goes to shelter" {
   cut = run(study_of("passage 0 1 2 3 4 2\nexit 0\nclose 1 2 at 5"))
   expect cut.displays == [:exit, :arrow(0), :shelter, :shelter, :shelter]
