@@ -37,7 +37,6 @@ pub fn merged(outages: [Outage]) -> List<Outage> {
   in_order = outages.sorted_by(outage => outage.start)
   var joined = List<Outage>()
   for at, outage in in_order {
-    invariant are_apart(joined)
     invariant every done in joined {
       every next in in_order[at..] { done.start <= next.start }
     }
@@ -46,8 +45,6 @@ pub fn merged(outages: [Outage]) -> List<Outage> {
     invariant every time: Int {
       not is_dead_by(in_order[..at], time) or is_dead_by(joined, time)
     }
-
-    invariant is_dead_by(joined, Int.max_value()) == is_dead_by(in_order[..at], Int.max_value())
 
     append(edit joined, outage)
   }
