@@ -36,7 +36,7 @@ pub type Cables {
   pub readonly faults: Faults,
   rng: random.Rng,
 }
-  // So a cable's outages can be searched by halves, however many it has.
+  // This lets a cable's outages be searched by halves, however many it has.
   claim every _, spans in @faults.outages { are_apart(spans) }
 
 pub fn Cables.new(faults: Faults, seed: Int) -> Cables {

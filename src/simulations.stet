@@ -49,6 +49,11 @@ pub type Simulation {
     }
   }
 
+  // The cables lose, duplicate and delay messages at the study's own rates.
+  claim @cables.faults.loss == @study.faults.loss
+    and @cables.faults.duplication == @study.faults.duplication
+    and @cables.faults.delay == @study.faults.delay
+
   // No sign sees a closure that hasn't happened.
   claim every near: Junction {
     every far: Junction {
