@@ -211,6 +211,68 @@ test "closures aren't lost in a comment, in a file whose lines end with CR alone
   })
 }
 
+const joined_comment =
+  "a word can't contain #; put a space before a comment, or choose another name"
+
+test "numbered rooms aren't joined into one, by a # that cuts their names short" with scenarios {
+  rooms = """
+    passage shaft ramp
+    passage ramp room#1
+    passage vent room#2
+    exit shaft vent
+    close shaft ramp at 5
+
+    """
+  with_tool(() => {
+    scenarios.write_file("map.txt", rooms)
+    expect run_command("map.txt") == refused("map.txt, line 2: {joined_comment}")
+    expect run_command(
+      "",
+      input: "passage shaft a b\nexit shaft\nclose shaft a at 5# a roof fall\n",
+    ) == refused("standard input, line 3: {joined_comment}")
+    expect run_command("", input: "passage shaft ramp room\u{200B}#1\nexit shaft\n")
+      == refused("standard input, line 1: {joined_comment}")
+  })
+}
+
+test "a comment starts a line or follows a space, and may have more #s in it" with scenarios {
+  study = """
+    \u{FEFF}# room#1 is now room-1
+      ## the map
+    passage shaft ramp room-1 #was room#1
+    exit shaft\t# the only one
+    close ramp room-1 at 5\u{A0}# a roof fall
+
+    """
+  expected = """
+    Signs at the start
+      shaft   EXIT
+      ramp    -> shaft  1 passage to shaft
+      room-1  -> ramp   2 passages to shaft
+
+    Timeline
+         5  CLOSED: ramp - room-1
+         5  ramp     -> shaft    sees the way to room-1 closed
+         5  room-1   SHELTER     sees the way to ramp closed, has no passage left, turns from ramp
+
+    Signs at the end
+      shaft   EXIT
+      ramp    -> shaft  1 passage to shaft
+      room-1  SHELTER
+
+    Directed to shelter
+      room-1
+
+    Messages: 0 sent, 0 lost, 0 duplicated.
+    The last change was at tick 5.
+    Every junction with a way out is led to an exit, and every other one to shelter.
+
+    """
+  with_tool(() => {
+    expect run_command("", input: study) == CommandResult { stdout: expected }
+  })
+}
+
 test "a name that looks the same on two lines doesn't split the map" with scenarios {
   twin = each("Süd\u{A0}", "Süd\u{200B}", "Su\u{308}d")
   with_tool(() => {
