@@ -140,3 +140,55 @@ test "a letter names the same junction, whether it's typed as one character or s
 test "names that look different are different junctions" {
   expect study_of("passage Süd Sud süd m2 m² 1 ①").mine.places.size == 7
 }
+
+// The study that these lines give, or why they're refused.
+fn reading(text: Str) -> (Study?, Text) {
+  var study = Study {}
+  study.add_lines(text) catch e { return (none, "line {e.number}: {e.message}") }
+  (study, "")
+}
+
+// A line is read by the whole words that are seen in it, up to one that starts with #. It's refused
+// if any of those has a # in it.
+fn expect_whole_words(typed: Str, seen: Str) {
+  words = unicode.words(seen)
+  kept = words[..words.find_where(word => word.starts_with("#")) else words.size]
+  (study, message) = reading("passage a b c\n{typed}")
+  if kept.any(word => word.contains("#")) {
+    expect study is none and message.starts_with("line 2: a word can't contain #")
+  } else {
+    expect (study, message) == reading("passage a b c\n{kept.join(" ")}")
+  }
+}
+
+table Keystroke | typed: Str | seen: Str {
+  hash          | "#"        | "#"
+  letter        | "é"        | "é"
+  accent        | "\u{308}"  | "\u{308}"
+  space         | " "        | " "
+  tab           | "\t"       | " "
+  wide_space    | "\u{3000}" | " "
+  invisible     | "\u{200B}" | ""
+}
+
+test "no part of a word is dropped as a comment, in any kind of line" (keys: List<Keystroke>) {
+  typed = keys.map(key => key.typed).join("")
+  seen = keys.map(key => key.seen).join("")
+  for line in every_statement.lines() {
+    for at in 0..=line.size {
+      expect_whole_words("{line[..at]}{typed}{line[at..]}", "{line[..at]}{seen}{line[at..]}")
+    }
+  }
+}
+
+test "any space can come before a comment, and no invisible character stands in for one" {
+  for space in chars_where(c => c.is_space() and not c.is_unsafe_to_print()) {
+    expect_whole_words("passage c d{space}#1", "passage c d #1")
+  }
+
+  for unseen in chars_where(c => unicode.is_default_ignorable(c) and not c.is_unsafe_to_print()) {
+    for before in ["", "passage c d", "passage c d "] {
+      expect_whole_words("{before}{unseen}#{unseen}1", "{before}#1")
+    }
+  }
+}
