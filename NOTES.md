@@ -10,8 +10,6 @@
 - **Does a sign see all of a tick's closures before it acts?** We assume not. It takes a tick's
   events one at a time, and messages that are due come before a closure that it sees with no lag. So
   it may turn toward a passage that closed in that tick, and away again within the tick.
-- **Can a name have `#` in it?** We assume not, so `passage ramp room#1 room#2` is read, with no
-  warning, as `passage ramp room`. A comment could instead have to start a word.
 
 ## Rules that must always hold
 1. A sign never points into a passage that it knows is closed.
@@ -21,12 +19,15 @@
 4. Nobody is told to shelter while they have a way out, even for a moment.
 5. Once messages settle, every chamber that has no way out is told to shelter.
 6. Messages do settle, however they're lost, repeated or reordered, unless a cable never works again.
+7. No part of a word is ever silently dropped as a comment.
 
 ## Other rules
 - Lines end with LF or CR LF. Any other break inside one, such as a lone CR, is refused, even in a
   comment.
 - Any Unicode space separates words, and invisible characters such as a byte-order mark are dropped.
   An accent may be typed with its letter or after it. Otherwise names match exactly, in case too.
+- Any Unicode space can come before a comment's `#`. An invisible character neither stands in for
+  that space nor hides it.
 - A map has to have an exit. A junction that the map never joins to one shows shelter from the start.
 - An exit never closes. To lose one, close the passages that lead to it.
 - A passage is named by its two ends, so a second one between the same junctions is refused, as is

@@ -123,7 +123,8 @@ fn visible_text(line: [u8]) -> Text {
     fail mistake("a line has to end with LF or CR LF")
   }
 
-  text = line.cut('#').0.utf8() else fail mistake("the line isn't UTF-8")
+  (before_comment, comment) = line.cut('#')
+  text = before_comment.utf8() else fail mistake("the line isn't UTF-8")
   var visible = ""
   for c in text.chars {
     if c.is_unsafe_to_print() and not c.is_space() {
@@ -131,6 +132,11 @@ fn visible_text(line: [u8]) -> Text {
     }
 
     if not unicode.is_default_ignorable(c) { visible.push_char(c) }
+  }
+
+  // Nobody can tell whether room#1 is a name, or a name and a comment.
+  if comment is not none and visible.char_list().last() is some(last) and not last.is_space() {
+    fail mistake("a word can't contain #; put a space before a comment, or choose another name")
   }
 
   unicode.nfc(visible)
