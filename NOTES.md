@@ -1,15 +1,7 @@
 # Notes
 
 ## Open questions about the spec
-- **Can a passage reopen?** The spec only names closures, so a closure is for good. That's what lets
-  a sign be certain of a cutoff. Reopening would need a rule for leaving shelter.
-- **Do messages cross a closed passage?** We assume that the cable goes with the passage, so they
-  don't, even if they were already on their way.
-- **Does showing "shelter" count as raising?** We assume so. A sign that hears of a cutoff keeps its
-  arrow until its last downhill neighbor has gone to shelter too.
-- **Does a sign see all of a tick's closures before it acts?** We assume not. It takes a tick's
-  events one at a time, and messages that are due come before a closure that it sees with no lag. So
-  it may turn toward a passage that closed in that tick, and away again within the tick.
+None.
 
 ## Rules that must always hold
 1. A sign never points into a passage that it knows is closed.
@@ -22,6 +14,13 @@
 7. No part of a word is ever silently dropped as a comment.
 
 ## Other rules
+- A closure is for good. That's what lets a sign be certain of a cutoff.
+- No message crosses a closed passage, even one that's already on its way.
+- Showing shelter counts as raising. So a sign that hears of a cutoff keeps its arrow until its last
+  downhill neighbor has gone to shelter too.
+- A sign takes a tick's events one at a time, and may turn twice in one tick. Messages that are due
+  come before a closure that it sees with no lag, so its first turn may be toward a passage that
+  closed in that tick.
 - Lines end with LF or CR LF. Any other break inside one, such as a lone CR, is refused, even in a
   comment.
 - Any Unicode space separates words, and invisible characters such as a byte-order mark are dropped.

@@ -79,6 +79,16 @@ test "a sign sees two closures in the same tick one at a time" {
   expect both.raises() == [(1, :start_search), (1, :walled_in)]
 }
 
+test "a sign may turn twice in one tick, the first time toward a passage that has just closed" {
+  both = run(study_of("passage 0 1 2 0\npassage 1 3 0\nexit 0\nclose 0 1 at 1\nclose 1 2 at 1"))
+  turns = both.entries.filter_map(entry => {
+    :reaction(reaction) = entry.change else return none
+    if reaction.junction == 1 { (entry.time, reaction.after) } else { none }
+  })
+
+  expect turns == [(1, :arrow(2)), (1, :arrow(3))]
+}
+
 test "a loop of chambers that's cut off goes to shelter" {
   cut = run(study_of("passage 0 1 2 3 4 2\nexit 0\nclose 1 2 at 5"))
   expect cut.displays == [:exit, :arrow(0), :shelter, :shelter, :shelter]
