@@ -28,6 +28,13 @@ pub spec fn Agenda.has(self, task: Task) -> Bool {
   any scheduled in @waiting.items() { scheduled.task == task }
 }
 
+// How many times this task is waiting to be done at this time.
+pub spec fn Agenda.due(self, time: Int, task: Task) -> Int {
+  opaque
+
+  @waiting.items().count(scheduled => scheduled.time == time and scheduled.task == task)
+}
+
 pub fn Agenda.new() -> Agenda {
   claim result.now == 0 and every task: Task { not result.has(task) }
 
@@ -38,6 +45,11 @@ pub fn Agenda.schedule(edit self, time: Int, task: Task) {
   proved require time >= @now
   claim @now == old @now
   claim every other: Task { @has(other) == (other == task or (old self).has(other)) }
+  claim every at: Int {
+    every other: Task {
+      @due(at, other) == (old self).due(at, other) + Int(at == time and other == task)
+    }
+  }
 
   @waiting.push(Scheduled { time, order: @scheduled_count, task }, is_earlier)
   @scheduled_count += 1
@@ -50,6 +62,13 @@ pub fn Agenda.next(edit self) -> Task? {
   claim every task: Task { (old self).has(task) == (result == task or @has(task)) }
   claim if result is none {
     every task: Task { not @has(task) }
+  }
+
+  // Each task comes out once for each time that it went in, and just when it's due.
+  claim every time: Int {
+    every task: Task {
+      (old self).due(time, task) == @due(time, task) + Int(time == @now and result == task)
+    }
   }
 
   earliest = try @waiting.pop(is_earlier)

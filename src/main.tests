@@ -103,6 +103,40 @@ test "message faults change the timeline by the seed, but not who shelters" with
   })
 }
 
+test "a message takes as long as the study says, and its duplicate arrives too" with scenarios {
+  study = "passage shaft a b\nexit shaft\nclose shaft a at 5000\ndelay 4\nduplicate 100%\n"
+  expected = """
+    Signs at the start
+      shaft  EXIT
+      a      -> shaft  1 passage to shaft
+      b      -> a      2 passages to shaft
+
+    Timeline
+      5000  CLOSED: shaft - a
+      5000  shaft    EXIT        sees the way to a closed
+      5000  a        -> b        sees the way to shaft closed, starts a search, turns from shaft
+      5004  b        -> a        reflects the search
+      5008  a        SHELTER     gets its search back from every direction, turns from b
+      5012  b        SHELTER     hears of the cutoff, turns from a
+
+    Signs at the end
+      shaft  EXIT
+      a      SHELTER
+      b      SHELTER
+
+    Directed to shelter
+      a, b
+
+    Messages: 12 sent, 0 lost, 12 duplicated.
+    The last change was at tick 5012.
+    Every junction with a way out is led to an exit, and every other one to shelter.
+
+    """
+  with_tool(() => {
+    expect run_command("", input: study) == CommandResult { stdout: expected }
+  })
+}
+
 test "a cable that never works again ends the run, and the misled are named" with scenarios {
   fault = each("jam b c from 0", "lose 100%")
   with_tool(() => {

@@ -89,6 +89,11 @@ pub fn Simulation.advance(edit self) -> Entry? {
   claim @overlooks_nothing()
   claim if result is none { @is_played_out() }
 
+  // Each task that comes off the agenda is performed, once and before the next.
+  claim before Simulation.perform(_, due) { last Agenda.next returned some(due) }
+  claim before Agenda.next(_) { Simulation.perform.calls.size == Agenda.next.calls.size }
+  claim Simulation.perform.calls.size + Int(result is none) == Agenda.next.calls.size
+
   while @agenda.next() is some(task) {
     invariant @overlooks_nothing() and identical(@study, old @study)
 
@@ -136,6 +141,15 @@ fn Simulation.perform(edit self, task: Task) -> Change? {
   claim if task is :repeat(height, to)
       and @cables.faults.is_down(Passage(height.junction, to), @agenda.now) {
     @cables.traffic == old @cables.traffic
+  }
+
+  // A message that's due is handed to its sign, once, unless its cable is down.
+  claim if task is :deliver(from, to, message) {
+    if @cables.faults.is_down(Passage(from, to), @agenda.now) {
+      Network.handle never called
+    } else {
+      Network.handle.calls.size == 1 and Network.handle(junction: to, event: message) called
+    }
   }
 
   match task {
@@ -230,6 +244,17 @@ fn Simulation.schedule_repeat(edit self, height: Height, to: Junction) {
 
 fn Simulation.send(edit self, from: Junction, to: Junction, message: Event) {
   proved require @network.could_send(from, to, message)
+
+  // The cables are given it once. Each copy is then due just when they say, and nothing else is.
+  claim Cables.send.calls.size == 1
+  claim every Cables.send(_, passage, now) returned times {
+    passage == Passage(from, to) and now == @agenda.now and every time: Int {
+      every task: Task {
+        copies = if task == :deliver(from, to, message) { times.count(at => at == time) } else { 0 }
+        @agenda.due(time, task) == (old @agenda).due(time, task) + copies
+      }
+    }
+  }
 
   for time in @cables.send(Passage(from, to), @agenda.now) {
     @agenda.schedule(time, :deliver(from, to, message))

@@ -1,8 +1,9 @@
 import random
-import ./cables { Traffic }
+import ./cables { Delay, Faults, Traffic }
 import ./helpers { random_faults, random_study, study_of, random_study_with_dead_cables }
 import ./models
 import ./outages { Outage }
+import ./studies { Ticks }
 
 data Run { entries: List<Entry>, displays: List<Display> }
 
@@ -115,6 +116,23 @@ test "each end notices a closure after its own lag" {
   late = run(study_of("passage 0 1 2\nexit 0 2\nclose 1 0 at 5 noticed after 30 2"))
   expect late.entries.map(entry => entry.time) == [5, 7, 35]
   expect late.displays == [:exit, :arrow(2), :exit]
+}
+
+test "a search takes one delay for each passage that it crosses" (
+  start: Ticks,
+  a: Ticks,
+  b: Ticks,
+) {
+  delay = Delay { shortest: max(min(a, b), 1), longest: max(max(a, b), 1) }
+  var study = study_of("passage 0 1 2 3\nexit 0\nclose 0 1 at {start}")
+  study.faults = Faults { duplication: each(0, 50, 100), delay }
+
+  // After the closure and its two ends, the search goes out and back, and then the cutoff goes out.
+  times = run(study).entries[2..].map(entry => entry.time)
+  expect times.size == 7 and times[0] == start
+  for at in 1..times.size {
+    expect delay.shortest <= times[at] - times[at - 1] <= delay.longest
+  }
 }
 
 test "the rules hold in random mines" (seed: u32) {
