@@ -32,11 +32,16 @@ pub spec fn Agenda.has(self, task: Task) -> Bool {
 pub spec fn Agenda.due(self, time: Int, task: Task) -> Int {
   opaque
 
+  claim result >= 0
+
   @waiting.items().count(scheduled => scheduled.time == time and scheduled.task == task)
 }
 
 pub fn Agenda.new() -> Agenda {
   claim result.now == 0 and every task: Task { not result.has(task) }
+  claim every time: Int {
+    every task: Task { result.due(time, task) == 0 }
+  }
 
   Agenda {}
 }

@@ -82,6 +82,37 @@ test "a chamber that loses its only passage shelters at once" with scenarios {
   })
 }
 
+test "the timeline shows each end of a closure acting after its own lag" with scenarios {
+  study = "passage shaft a vent\nexit shaft vent\nclose a shaft at 5 noticed after 30 2\n"
+  expected = """
+    Signs at the start
+      shaft  EXIT
+      a      -> shaft  1 passage to shaft
+      vent   EXIT
+
+    Timeline
+         5  CLOSED: a - shaft
+         7  shaft    EXIT        sees the way to a closed
+        35  a        -> vent     sees the way to shaft closed, turns from shaft
+
+    Signs at the end
+      shaft  EXIT
+      a      -> vent  1 passage to vent
+      vent   EXIT
+
+    Directed to shelter
+      nobody
+
+    Messages: 0 sent, 0 lost, 0 duplicated.
+    The last change was at tick 35.
+    Every junction with a way out is led to an exit, and every other one to shelter.
+
+    """
+  with_tool(() => {
+    expect run_command("", input: study) == CommandResult { stdout: expected }
+  })
+}
+
 test "--heights shows each new height" with scenarios {
   with_tool(() => {
     output = run_command("--heights map fall").stdout

@@ -17,6 +17,20 @@ pub spec fn Simulation.is_played_out(self) -> Bool {
     }
 }
 
+// A passage closes at the study's time, and each end sees that after its own lag.
+spec fn is_on_time(task: Task, time: Int, study: Study) -> Bool {
+  match task {
+    :close(closure) => time == closure.time
+      and any _, planned in study.closures { planned == closure }
+    :notice_closure(near, far) => any _, closure in study.closures {
+      closure.passage() == Passage(near, far) and any end in [closure.first, closure.second] {
+        end.junction == near and time == closure.time + end.lag
+      }
+    }
+    :deliver(_, _, _) | :repeat(_, _) => true
+  }
+}
+
 // Nobody is told to shelter while they have a way out, at any point in a run.
 pub proof fn shelter_means_no_way_out(simulation: Simulation, from: Junction, passages: Int) {
   require simulation.study.mine.can_leave(simulation.closed, from, passages)

@@ -65,6 +65,12 @@ pub type Simulation {
     if @agenda.has(task) { is_genuine(task, @study, @closed, @network) }
   }
 
+  claim every time: Int {
+    every task: Task {
+      if @agenda.due(time, task) > 0 { is_on_time(task, time, @study) }
+    }
+  }
+
   // Whatever makes a task necessary also puts it on the agenda.
   claim every method {
     identical(@study, old @study) and overlooks_no_more(old self, self)
@@ -135,7 +141,16 @@ pub fn Simulation.outcomes(self, mine: Mine) -> List<Outcome> {
 
 fn Simulation.perform(edit self, task: Task) -> Change? {
   proved require is_genuine(task, @study, @closed, @network)
+  proved require is_on_time(task, @agenda.now, @study)
   claim not @overlooks(task)
+
+  // A sign sees a closure when its own notice is due, and in no other way.
+  claim every near: Junction {
+    every far: Junction {
+      @network.knows_closed(near, far)
+        == ((old @network).knows_closed(near, far) or task == :notice_closure(near, far))
+    }
+  }
 
   // No repeat goes into a cable that's jammed or cut, so none is counted either.
   claim if task is :repeat(height, to)
@@ -176,7 +191,7 @@ fn Simulation.perform(edit self, task: Task) -> Change? {
 }
 
 fn Simulation.close(edit self, closure: Closure) {
-  proved require @study.closes(closure.passage())
+  proved require is_on_time(:close(closure), @agenda.now, @study)
   claim @closed.has(closure.passage())
 
   @closed.add(closure.passage())

@@ -3,7 +3,7 @@ import ./cables { Delay, Faults, Traffic }
 import ./helpers { random_faults, random_study, study_of, random_study_with_dead_cables }
 import ./models
 import ./outages { Outage }
-import ./studies { Ticks }
+import ./studies { End, Ticks }
 
 data Run { entries: List<Entry>, displays: List<Display> }
 
@@ -36,7 +36,14 @@ fn run(study: Study, seed: Int = 1) -> Run {
     shown[reaction.junction] = reaction.after
     expect shown == simulation.network.signs.map(sign => sign.display())
 
-    if reaction.event is :closed(neighbor) { noticed.add((reaction.junction, neighbor)) }
+    // Each end sees a closure after its own lag.
+    if reaction.event is :closed(neighbor) {
+      closure = study.closures[Passage(reaction.junction, neighbor)]
+      end = End { junction: reaction.junction, lag: entry.time - closure.time }
+      expect end == closure.first or end == closure.second
+      noticed.add((reaction.junction, neighbor))
+    }
+
     match reaction.after {
       :arrow(to) => expect not noticed.has((reaction.junction, to))
       :shelter => expect study.mine.distances(simulation.closed)[reaction.junction] is none
