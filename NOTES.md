@@ -33,7 +33,8 @@ None.
   one from a junction to itself, and a second closure of the same passage.
 - Passages have no lengths: a distance counts passages. Between neighbors that are otherwise equally
   low, a sign points to the one that the map names first.
-- A later `lose`, `duplicate` or `delay` line replaces an earlier one, and covers the whole run.
+- A later `lose`, `duplicate` or `delay` line replaces an earlier one, even from another file, and
+  covers the whole run.
 - A sign repeats an unacknowledged height one tick after the longest round trip. Repeats that would
   go into a jammed or cut cable are skipped and not counted, and resume as a jam ends. So a run ends
   even with `lose 100%` or an endless jam, and says if its messages never settle.

@@ -168,6 +168,53 @@ test "a message takes as long as the study says, and its duplicate arrives too" 
   })
 }
 
+test "a later file can mend the cables" with scenarios {
+  worst = "passage shaft a b\nexit shaft\nclose shaft a at 5\nlose 100%\nduplicate 100%\ndelay 9\n"
+  expected = """
+    Signs at the start
+      shaft  EXIT
+      a      -> shaft  1 passage to shaft
+      b      -> a      2 passages to shaft
+
+    Timeline
+         5  CLOSED: shaft - a
+         5  shaft    EXIT        sees the way to a closed
+         5  a        -> b        sees the way to shaft closed, starts a search, turns from shaft
+         7  b        -> a        reflects the search
+         9  a        SHELTER     gets its search back from every direction, turns from b
+        11  b        SHELTER     hears of the cutoff, turns from a
+
+    Signs at the end
+      shaft  EXIT
+      a      SHELTER
+      b      SHELTER
+
+    Directed to shelter
+      a, b
+
+    Messages: 8 sent, 0 lost, 0 duplicated.
+    The last change was at tick 11.
+    Every junction with a way out is led to an exit, and every other one to shelter.
+
+    """
+  with_tool(() => {
+    scenarios.write_file("worst.txt", worst)
+    scenarios.write_file("mended.txt", "lose 0%\nduplicate 0%\ndelay 2\n")
+    expect run_command("worst.txt mended.txt") == CommandResult { stdout: expected }
+  })
+}
+
+test "a later file replaces the faults that it names, and leaves the others" with scenarios {
+  earlier = ["lose 30%", "duplicate 50%", "delay 3 to 6"]
+  later = each("lose 0%", "lose 60%", "duplicate 0%", "duplicate 90%", "delay 4", "delay 1 to 9")
+  merged = earlier.map(line => if line.cut(' ').0 == later.cut(' ').0 { later } else { line })
+  with_tool(() => {
+    scenarios.write_file("earlier", earlier.join("\n"))
+    run = run_command("map fall earlier -", input: later)
+    expect run.exit_code == 0 and run == run_command("map fall -", input: merged.join("\n"))
+  })
+}
+
 test "a cable that never works again ends the run, and the misled are named" with scenarios {
   fault = each("jam b c from 0", "lose 100%")
   with_tool(() => {

@@ -59,6 +59,41 @@ test "a study has message faults, and a later setting replaces an earlier one" {
   expect study_of("delay 3").faults.delay == Delay { shortest: 3, longest: 3 }
 }
 
+type Wait = Ticks where it >= 1
+type Setting = lose(cables.Percent) | duplicate(cables.Percent) | delay(Wait) | range(Wait, Wait)
+
+test "each fault is as the latest line for it says, in whichever file" (
+  files: List<List<Setting>>,
+) {
+  var study = Study {}, expected = Faults {}
+  for settings in files {
+    var text = ""
+    for setting in settings {
+      match setting {
+        :lose(chance) => {
+          text.add("lose {chance}%\n")
+          expected.loss = chance
+        }
+        :duplicate(chance) => {
+          text.add("duplicate {chance}%\n")
+          expected.duplication = chance
+        }
+        :delay(exact) => {
+          text.add("delay {exact}\n")
+          expected.delay = Delay { shortest: exact, longest: exact }
+        }
+        :range(a, b) => {
+          text.add("delay {min(a, b)} to {max(a, b)}\n")
+          expected.delay = Delay { shortest: min(a, b), longest: max(a, b) }
+        }
+      }
+    }
+
+    study.add_lines(text)
+    expect study.faults == expected
+  }
+}
+
 test "a fault that makes no sense is refused" {
   expect refusal("lose 101%") == "expected a whole number from 0 to 100, and not 101"
   expect refusal("delay 0") == "expected a whole number from 1 to 1000000000, and not 0"
