@@ -144,6 +144,12 @@ fn Simulation.perform(edit self, task: Task) -> Change? {
   proved require is_on_time(task, @agenda.now, @study)
   claim not @overlooks(task)
 
+  // A passage closes when that's due, and in no other way. It never reopens.
+  claim every passage: Passage {
+    @closed.has(passage)
+      == ((old @closed).has(passage) or (task is :close(closure) and closure.passage() == passage))
+  }
+
   // A sign sees a closure when its own notice is due, and in no other way.
   claim every near: Junction {
     every far: Junction {
@@ -192,7 +198,9 @@ fn Simulation.perform(edit self, task: Task) -> Change? {
 
 fn Simulation.close(edit self, closure: Closure) {
   proved require is_on_time(:close(closure), @agenda.now, @study)
-  claim @closed.has(closure.passage())
+  claim every passage: Passage {
+    @closed.has(passage) == ((old @closed).has(passage) or passage == closure.passage())
+  }
 
   @closed.add(closure.passage())
   @cables.cut(closure.passage(), @agenda.now)
