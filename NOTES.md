@@ -12,6 +12,11 @@ None.
 5. Once messages settle, every chamber that has no way out is told to shelter.
 6. Messages do settle, however they're lost, repeated or reordered, unless a cable never works again.
 7. No part of a word is ever silently dropped as a comment.
+8. A miner leaves a junction only by the arrow that it then shows, and never enters or gets through
+   a closed passage.
+9. No miner shelters while they have a way out, and if messages settle, every miner gets out or
+   shelters.
+10. Miners and walking times only add lines to the report, for every seed.
 
 ## Other rules
 - A closure is for good. That's what lets a sign be certain of a cutoff.
@@ -31,8 +36,8 @@ None.
 - An exit never closes. To lose one, close the passages that lead to it.
 - A passage is named by its two ends, so a second one between the same junctions is refused, as is
   one from a junction to itself, and a second closure of the same passage.
-- Passages have no lengths: a distance counts passages. Between neighbors that are otherwise equally
-  low, a sign points to the one that the map names first.
+- To the signs and their tables, a distance counts passages, whatever they take to walk. Between
+  neighbors that are otherwise equally low, a sign points to the one that the map names first.
 - A later `lose`, `duplicate` or `delay` line replaces an earlier one, even from another file, and
   covers the whole run.
 - A sign repeats an unacknowledged height one tick after the longest round trip. Repeats that would
@@ -42,5 +47,10 @@ None.
   messages from settling. A junction with no way out is misled by any arrow, even one to a shelter.
 - A message is lost if its cable is down when it's sent, or when it would arrive.
 - The same input and seed always give the same output. The seed is 1 unless it's given.
-- "The last change" is the timeline's last line, even if that's a sign that sees a closure and stays
-  as it is.
+- "The last change" is the timeline's last line that isn't a miner's, even if that's a sign that sees
+  a closure and stays as it is.
+- A miner sees only what a sign shows at the end of a tick, however often it turned in that tick.
+- `turns back to A` has the time of the closure. The miner reads A's sign on getting back there.
+- A stay lasts until the miner leaves or shelters, even if the sign turns to another closed passage.
+- A miner who is found to be circling has no timeline line for that, nor for leaving once more.
+- `--summary` has no timeline, so `--steps` adds nothing to it.
