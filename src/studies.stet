@@ -1,4 +1,5 @@
-// A study is a tunnel map and what goes wrong in it. README.md gives the format that this reads.
+// A study is a tunnel map, what goes wrong in it and who has to get out. README.md gives the format
+// that this reads.
 import unicode
 import ./cables { Delay, Faults }
 import ./heights { Junction }
@@ -9,6 +10,7 @@ import ./outages { Outage }
 const max_ticks = 1_000_000_000
 
 pub type Ticks = Int where 0 <= it <= max_ticks
+pub type WalkingTime = Ticks where it >= 1
 
 // One end of a closed passage, and how long its sign takes to notice.
 pub data End { junction: Junction, lag: Ticks = 0 }
@@ -16,10 +18,20 @@ pub data Closure { time: Ticks, first: End, second: End }
 
 pub fn Closure.passage(self) -> Passage { Passage(@first.junction, @second.junction) }
 
+// Where and when a miner sets off.
+pub data Start { junction: Junction, time: Ticks }
+
 pub data Study {
   mine: Mine = Mine(),
   closures: Map<Passage, Closure> = Map(),
   faults: Faults = Faults {},
+  miners: Map<Text, Start> = Map(),
+  usual_walking_time: WalkingTime = 1,
+  own_walking_times: Map<Passage, WalkingTime> = Map(),
+}
+
+pub fn Study.walking_time(self, passage: Passage) -> WalkingTime {
+  @own_walking_times.get(passage) else @usual_walking_time
 }
 
 pub spec fn Study.closes(self, passage: Passage) -> Bool {
@@ -43,6 +55,8 @@ table Statement | usage: Str {
   duplicate     | "duplicate PERCENT"
   delay         | "delay TICKS [to TICKS]"
   jam           | "jam A B from TIME [until TIME]"
+  miner         | "miner NAME at A [from TIME]"
+  walk          | "walk [A B] TICKS"
 }
 
 // Adds a file's lines to the study, so that a later file can build on an earlier one's map.
@@ -72,6 +86,10 @@ fn Study.add_line(edit self, line: [u8]) {
     (:delay, [shortest, "to", longest]) => @faults.delay = delay(shortest, longest)
     (:jam, [a, b, "from", start]) => @add_outage(a, b, ticks(start), none)
     (:jam, [a, b, "from", start, "until", end]) => @add_outage(a, b, ticks(start), ticks(end))
+    (:miner, [name, "at", place]) => @add_miner(name, place, 0)
+    (:miner, [name, "at", place, "from", time]) => @add_miner(name, place, ticks(time))
+    (:walk, [time]) => @usual_walking_time = number(time, 1, max_ticks)
+    (:walk, [a, b, time]) => @own_walking_times[@passage(a, b)] = number(time, 1, max_ticks)
     else => fail mistake("expected: {statement.usage}")
   }
 }
@@ -104,6 +122,11 @@ fn Study.add_outage(edit self, a: Str, b: Str, start: Int, end: Int?) {
   if end is some(time) and time <= start { fail mistake("a jam has to end after it starts") }
   passage = @passage(a, b)
   @faults.outages.get_or_insert(passage, []).push(Outage { start, end })
+}
+
+fn Study.add_miner(edit self, name: Str, place: Str, time: Ticks) {
+  if @miners.has(name) { fail mistake("there's already a miner named {name}") }
+  @miners[name] = Start { junction: @junction(place), time }
 }
 
 fn Study.junction(self, name: Str) -> Junction {

@@ -26,7 +26,7 @@ test "comments, blank lines, tabs, CR LF and a byte-order mark are ignored" {
 
 test "each mistake is explained" {
   expect refusal("tunnel a b")
-    == "a line starts with one of passage, exit, close, lose, duplicate, delay, jam, and not with tunnel"
+    == "a line starts with one of passage, exit, close, lose, duplicate, delay, jam, miner, walk, and not with tunnel"
   expect refusal("passage a") == "expected: passage A B [C ...]"
   expect refusal("passage d d") == "a passage can't lead from d to itself"
   expect refusal("passage b a").starts_with("b and a are already joined")
@@ -102,6 +102,37 @@ test "a fault that makes no sense is refused" {
   expect refusal("jam a c from 5") == "there's no passage between a and c"
 }
 
+test "miners keep their order, and a name is any word" {
+  study = study_of("passage a b\nminer b at a from 7\nminer at at b\nminer 1 at b from 1000000000")
+  expect study.miners.keys() == ["b", "at", "1"] and study.mine.places.size == 2
+  expect study.miners.values().map(start => (start.junction, start.time))
+    == [(0, 7), (1, 0), (1, 1_000_000_000)]
+}
+
+test "a passage's own walking time outranks the usual one, and a later line replaces an earlier" {
+  expect study_of("passage a b").walking_time(Passage(0, 1)) == 1
+
+  lines = each("walk a b 9\nwalk b a 3\nwalk 8\nwalk 5", "walk 2\nwalk 5\nwalk b a 1\nwalk a b 3")
+  study = study_of("passage a b\n{lines}\npassage b c")
+  expect study.walking_time(Passage(0, 1)) == 3 and study.walking_time(Passage(1, 2)) == 5
+}
+
+test "a miner or a walking time that makes no sense is refused" {
+  expect refusal("miner m a") == "expected: miner NAME at A [from TIME]"
+  expect refusal("miner m at d") == "no passage so far leads to d"
+  expect refusal("miner m at a from -1")
+    == "expected a whole number from 0 to 1000000000, and not -1"
+  expect reading("passage a b\nminer Jürg at a\nminer Ju\u{308}rg at b from 5").1
+    == "line 3: there's already a miner named Jürg"
+
+  expect refusal("walk a b") == "expected: walk [A B] TICKS"
+  expect refusal("walk a c 1") == "there's no passage between a and c"
+  expect refusal("walk a d 1") == "no passage so far leads to d"
+  time = each("0", "1000000001")
+  expect refusal(each("walk ", "walk a b ") + time)
+    == "expected a whole number from 1 to 1000000000, and not {time}"
+}
+
 const every_statement = """
   passage a b c # map
   exit a
@@ -110,6 +141,9 @@ const every_statement = """
   duplicate 10
   delay 1 to 3
   jam b c from 1 until 9
+  miner m at c from 3
+  walk 2
+  walk b c 4
   """
 
 test "a damaged study is read or refused, without a panic" (position: u16, new_byte: u8?) {
