@@ -3,6 +3,8 @@
 import ./heights { Junction }
 import ./mines { Mine, Passage }
 import ./signs { Display }
+import ./simulations { Simulation }
+import ./studies { Study }
 
 // The junctions that are at most so many open passages from one of these.
 fn within(mine: Mine, closed: Set<Passage>, starts: [Junction], passages: Int) -> Set<Junction> {
@@ -62,4 +64,17 @@ pub fn shelters(mine: Mine, closed: Set<Passage>, displays: [Display]) -> List<L
   }
 
   groups
+}
+
+// What all the signs show at the end of each tick, up to that of the last change.
+pub fn displays_by_tick(study: Study, seed: Int) -> List<List<Display>> {
+  var simulation = Simulation(study, seed), ticks = List<List<Display>>()
+  var displays = simulation.network.signs.map(sign => sign.display())
+  while simulation.advance() is some(entry) {
+    while ticks.size < entry.time { ticks.push(displays) }
+    displays = simulation.network.signs.map(sign => sign.display())
+  }
+
+  ticks.push(displays)
+  ticks
 }
