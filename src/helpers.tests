@@ -3,7 +3,7 @@ import ./cables { Delay, Faults }
 import ./heights { Junction }
 import ./mines { Mine, Passage }
 import ./outages { Outage }
-import ./studies { Closure, End, Study }
+import ./studies { Closure, End, Start, Study }
 
 // Builds a mine whose junctions are named by their numbers, and whose first few are its exits.
 // Generated passages may repeat, or lead back to their own junction, and those are left out.
@@ -65,6 +65,24 @@ pub fn random_study_with_dead_cables(edit rng: random.Rng) -> Study {
   for passage in rng.sample(study.mine.passages.keys(), rng.between(1, 3)) {
     study.faults.outages.get_or_insert(passage, [])
       .push(Outage { start: rng.below(100), end: none })
+  }
+
+  study
+}
+
+// Miners set off while the signs are turning, and in half of these studies some cables are dead.
+pub fn random_evacuation(edit rng: random.Rng) -> Study {
+  var study = random_study_with_dead_cables(edit rng)
+  if rng.below(2) == 0 { study.faults = random_faults(edit rng, study.mine) }
+
+  study.usual_walking_time = rng.between(1, 4)
+  for passage in rng.sample(study.mine.passages.keys(), rng.below(10)) {
+    study.own_walking_times[passage] = rng.between(1, 20)
+  }
+
+  for number in reverse 0..rng.between(1, 8) {
+    junction = rng.below(study.mine.places.size)
+    study.miners["m{number}"] = Start { junction, time: rng.below(rng.between(1, 100)) }
   }
 
   study

@@ -1,10 +1,12 @@
 // Slow and obvious answers about a mine, to check the real ones against. These read the mine's set
 // of passages, where the program reads each junction's neighbors, and call none of its searches.
 import ./heights { Junction }
+import ./journeys { Journey }
+import ./miners { Action, Step }
 import ./mines { Mine, Passage }
 import ./signs { Display }
 import ./simulations { Simulation }
-import ./studies { Study }
+import ./studies { Start, Study }
 
 // The junctions that are at most so many open passages from one of these.
 fn within(mine: Mine, closed: Set<Passage>, starts: [Junction], passages: Int) -> Set<Junction> {
@@ -77,4 +79,69 @@ pub fn displays_by_tick(study: Study, seed: Int) -> List<List<Display>> {
 
   ticks.push(displays)
   ticks
+}
+
+fn is_closed(study: Study, passage: Passage, time: Int) -> Bool {
+  study.closures.any((_, closure) => closure.passage() == passage and closure.time <= time)
+}
+
+fn length(study: Study, passage: Passage) -> Int {
+  study.own_walking_times.get(passage) else study.usual_walking_time
+}
+
+type Whereabouts = at_sign | waiting | going(to: Junction, walked: Int) | returning(remaining: Int)
+
+// Moves a miner one tick at a time, given `displays_by_tick`. Returns all of their steps too.
+pub fn journey(study: Study, ticks: [List<Display>], start: Start) -> (Journey, List<Step>) {
+  last_change = ticks.size - 1
+  var junction = start.junction, time: Int = start.time - 1, miner = Whereabouts.at_sign
+  var steps = List<Step>(), trail = List<Junction>()
+  loop {
+    time += 1
+    match miner {
+      :going(to, walked) if is_closed(study, Passage(junction, to), time) => {
+        steps.push(Step { time, junction, action: :turn_back(walked + 1) })
+        miner = :returning(walked + 1)
+      }
+      :going(to, walked) if walked + 1 < length(study, Passage(junction, to)) =>
+        miner = :going(to, walked + 1)
+      :going(to, _) => {
+        junction = to
+        miner = :at_sign
+      }
+      :returning(remaining) => miner = if remaining > 1 {
+        :returning(remaining - 1)
+      } else {
+        :at_sign
+      }
+      :at_sign | :waiting => {}
+    }
+
+    if miner is :going(_, _) | :returning(_) { continue }
+    action: Action = match ticks[min(time, last_change)][junction] {
+      :exit => :get_out
+      :shelter => :shelter
+      :arrow(to) => if is_closed(study, Passage(junction, to), time) { :wait } else { :leave(to) }
+    }
+
+    step = Step { time, junction, action }
+    if trail.find(junction) is some(first) {
+      return journey_of(:circling(trail[first..].sorted()), step, steps)
+    }
+
+    if action is not :wait or miner is not :waiting { steps.push(step) }
+    match action {
+      :get_out => return journey_of(:out, step, steps)
+      :shelter => return journey_of(:shelter, step, steps)
+      :leave(to) => {
+        if time >= last_change { trail.push(junction) }
+        miner = :going(to, 0)
+      }
+      else => miner = :waiting
+    }
+  }
+}
+
+fn journey_of(take fate: journeys.Fate, last: Step, steps: [Step]) -> (Journey, List<Step>) {
+  (Journey { fate, last, notable: steps.filter(step => step.action is not :leave(_)) }, steps)
 }

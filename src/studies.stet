@@ -34,6 +34,8 @@ pub fn Study.walking_time(self, passage: Passage) -> WalkingTime {
   @own_walking_times.get(passage) else @usual_walking_time
 }
 
+pub fn Study.closing_time(self, passage: Passage) -> Ticks? { @closures.get(passage)?.time }
+
 pub spec fn Study.closes(self, passage: Passage) -> Bool {
   any _, closure in @closures { closure.passage() == passage }
 }

@@ -1,0 +1,48 @@
+import random
+import ./helpers { random_evacuation, study_of }
+import ./models
+
+fn journey_in(text: Str) -> Journey {
+  study = study_of(text)
+  follow(Recording(study, 1), study.miners["m"])
+}
+
+test "a miner turns back even in the tick that they'd arrive, and returns as slowly as they came" {
+  map = "passage 0 1 2\nexit 0 2\nwalk 5\nminer m at 1 from 2\n"
+  expect journey_in("{map}close 0 1 at 8").notable
+    == [Step { time: 7, junction: 0, action: :get_out }]
+  expect journey_in("{map}close 0 1 at 7").notable == [
+    Step { time: 7, junction: 1, action: :turn_back(5) },
+    Step { time: 17, junction: 2, action: :get_out },
+  ]
+}
+
+test "a stay goes on while the sign turns from one closed passage to another" {
+  falls = "close 1 0 at 0 noticed after 5 0\nclose 1 2 at 0 noticed after 1000000000 0"
+  expect journey_in("passage 0 1 2\nexit 0 2\nminer m at 1\n{falls}").notable == [
+    Step { time: 0, junction: 1, action: :wait },
+    Step { time: 1_000_000_000, junction: 1, action: :shelter },
+  ]
+}
+
+// From tick 2, junctions 1 and 2 point at each other for as long as the cable between them is down.
+const circle = "passage 0 1 2 3 4 5\npassage 2 6\nexit 0 5\nclose 0 1 at 2\n"
+
+test "a miner is circling on coming back to a junction that they left in the last change's tick" {
+  for (start, found) in [(0, 4), (1, 4), (2, 5)] {
+    journey = journey_in("{circle}jam 1 2 from 0\nminer m at 6 from {start}")
+    expect journey.fate == :circling([1, 2]) and journey.last.time == found
+  }
+}
+
+test "a journey agrees with a model that goes tick by tick" (seed: u32) {
+  var rng = random.new(seed)
+  for _ in 0..5 {
+    study = random_evacuation(edit rng)
+    recording = Recording(study, seed)
+    ticks = models.displays_by_tick(study, seed)
+    for _, start in study.miners {
+      expect follow(recording, start) == models.journey(study, ticks, start).0
+    }
+  }
+}
