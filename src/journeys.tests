@@ -35,6 +35,27 @@ test "a miner is circling on coming back to a junction that they left in the las
   }
 }
 
+test "a miner leaves a circle as soon as it opens, however long that takes" (jam: studies.Ticks) {
+  // Junction 2 turns a tick after the jam ends. The miner is there in every sixth tick.
+  end = max(jam, 10)
+  journey = journey_in("{circle}jam 1 2 from 0 until {end}\nwalk 1 2 3\nminer m at 2")
+  expect journey.notable
+    == [Step { time: (end + 1).round_up(6) + 3, junction: 5, action: :get_out }]
+}
+
+test "a closure turns back a miner who has been circling for a long time" {
+  journey = journey_in("{circle}jam 1 2 from 0\nwalk 7\nclose 1 2 at 700000010\nminer m at 2")
+  expect journey.notable == [
+    Step { time: 700_000_010, junction: 1, action: :turn_back(3) },
+    Step { time: 700_000_013, junction: 1, action: :shelter },
+  ]
+}
+
+test "a miner isn't circling for good until the last change, even if that's far away" {
+  journey = journey_in("{circle}jam 1 2 from 0\npassage 5 7\nclose 5 7 at 1000000000\nminer m at 2")
+  expect journey.fate == :circling([1, 2]) and journey.last.time == 1_000_000_002
+}
+
 test "a journey agrees with a model that goes tick by tick" (seed: u32) {
   var rng = random.new(seed)
   for _ in 0..5 {
