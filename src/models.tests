@@ -145,3 +145,25 @@ pub fn journey(study: Study, ticks: [List<Display>], start: Start) -> (Journey, 
 fn journey_of(take fate: journeys.Fate, last: Step, steps: [Step]) -> (Journey, List<Step>) {
   (Journey { fate, last, notable: steps.filter(step => step.action is not :leave(_)) }, steps)
 }
+
+// Marks everywhere that someone could be in each tick, until that includes an exit, or they've got
+// nowhere new for longer than any passage takes.
+pub fn soonest(study: Study, start: Start) -> Int? {
+  longest = study.mine.passages.map(passage => length(study, passage)).max() else 0
+  var could_be: List<Set<Junction>> = [Set.of([start.junction])]
+  loop {
+    elapsed = could_be.size - 1
+    if exits(study.mine).any(exit => could_be[elapsed].has(exit)) { return start.time + elapsed }
+    if could_be.get(elapsed - longest) == could_be[elapsed] { return none }
+
+    var next = copy could_be[elapsed]
+    for passage in study.mine.passages {
+      earlier = could_be.get(elapsed + 1 - length(study, passage)) else continue
+      if is_closed(study, passage, start.time + elapsed + 1) { continue }
+      if earlier.has(passage.low) { next.add(passage.high) }
+      if earlier.has(passage.high) { next.add(passage.low) }
+    }
+
+    could_be.push(next)
+  }
+}
