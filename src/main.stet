@@ -1,7 +1,8 @@
-// The command: reads a study, plays it out and prints what the signs do.
+// The command: reads a study, plays it out and prints what the signs and the miners do.
 import cli
 import io
 import system
+import ./evacuations { Evacuation }
 import ./reports { Report }
 import ./simulations { Simulation }
 import ./studies { Study }
@@ -45,6 +46,7 @@ fn play(study: Study, options: Options, print: fn([u8]) fails io.Error) -> Bool 
 
   report = Report(study.mine, options.heights)
   var simulation = Simulation(study, options.seed), last_change: Int? = none
+  evacuation = if study.miners.is_empty() { none } else { some(Evacuation(study, options.seed)) }
   if not options.summary {
     print("Signs at the start\n{report.signs(simulation.outcomes(study.mine))}\nTimeline\n")
   }
@@ -60,6 +62,7 @@ fn play(study: Study, options: Options, print: fn([u8]) fails io.Error) -> Bool 
   outcomes = simulation.outcomes(study.mine)
   print("Signs at the end\n{report.signs(outcomes)}\n")
   print("Directed to shelter\n{report.shelters(outcomes, simulation.closed)}\n")
+  if evacuation is some(followed) { print("Miners\n{report.miners(followed.miners)}\n") }
   print(reports.messages(simulation.cables.traffic, last_change, simulation.network.is_quiet()))
   print(report.verdict(outcomes))
   outcomes.all(outcome => outcome.is_right())

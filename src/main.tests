@@ -403,3 +403,56 @@ test "the timeline's columns line up when a name has wide characters" with scena
     expect output.contains("2  b             -> 北坑道北坑道  reflects")
   })
 }
+
+test "miners who circle for a billion ticks get out when the jam ends" with scenarios {
+  study = """
+    passage shaft a b c d vent
+    passage b room
+    exit shaft vent
+    close shaft a at 2
+    jam a b from 0 until 1000000000
+    miner driller at room
+    miner fitter at room from 1
+
+    """
+  expected = """
+    Signs at the end
+      shaft  EXIT
+      a      -> b     4 passages to vent
+      b      -> c     3 passages to vent
+      c      -> d     2 passages to vent
+      d      -> vent  1 passage to vent
+      vent   EXIT
+      room   -> b     4 passages to vent
+
+    Directed to shelter
+      nobody
+
+    Miners
+      driller: out by vent at 1000000004 (could have been out at 4)
+      fitter: out by vent at 1000000005 (could have been out at 5)
+      2 of 2 out, the last at 1000000005.
+
+    Messages: 11 sent, 1 lost, 0 duplicated.
+    The last change was at tick 1000000002.
+    Every junction with a way out is led to an exit, and every other one to shelter.
+
+    """
+  with_tool(() => {
+    expect run_command("--summary", input: study) == CommandResult { stdout: expected }
+  })
+}
+
+test "a second miner of one name is refused, and so is a passage that takes no time"
+    with scenarios {
+  mine = "passage shaft a b\nexit shaft\n"
+  with_tool(() => {
+    expect run_command("", input: "{mine}miner driller at a\nminer driller at b from 5\n")
+      == refused("standard input, line 4: there's already a miner named driller")
+
+    scenarios.write_file("mine.txt", "{mine}miner driller at b\n")
+    scenarios.write_file("times.txt", "walk shaft a 0\n")
+    expect run_command("mine.txt times.txt")
+      == refused("times.txt, line 1: expected a whole number from 1 to 1000000000, and not 0")
+  })
+}

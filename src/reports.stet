@@ -1,6 +1,7 @@
 // Puts a run into words.
 import unicode
 import ./cables { Traffic }
+import ./evacuations { Miner }
 import ./heights { Height, Junction, Reason }
 import ./mines { Mine, Passage }
 import ./signs { Display }
@@ -101,6 +102,28 @@ pub fn Report.shelters(self, outcomes: [Outcome], closed: Set<Passage>) -> Text 
   sheltering = junctions_where(outcomes, outcome => outcome.display is :shelter)
   if sheltering.is_empty() { return "  nobody\n" }
   @mine.groups(sheltering, closed).map(group => "  {@names(group)}\n").join("")
+}
+
+// What became of each miner, and how many got out.
+pub fn Report.miners(self, miners: [Miner]) -> Text {
+  lines = miners.map(miner => "  {miner.name}: {@fate(miner)}{missed_chance(miner)}\n")
+  exit_times = miners.filter_map(miner => miner.exit_time())
+  last = exit_times.max().map(time => ", the last at {time}") else ""
+  "{lines.join("")}  {exit_times.size} of {miners.size} out{last}.\n"
+}
+
+fn Report.fate(self, miner: Miner) -> Text {
+  last = miner.journey.last
+  match miner.journey.fate {
+    :out => "out by {@mine.name(last.junction)} at {last.time}"
+    :shelter => "shelters in {@mine.name(last.junction)} at {last.time}"
+    :circling(circle) => "CIRCLING {@names(circle)}"
+  }
+}
+
+fn missed_chance(miner: Miner) -> Text {
+  soonest = miner.soonest else return ""
+  if miner.exit_time() == soonest { "" } else { " (could have been out at {soonest})" }
 }
 
 pub fn messages(traffic: Traffic, last_change: Int?, is_quiet: Bool) -> Text {
