@@ -1,8 +1,9 @@
-// What becomes of all of a study's miners.
+// What becomes of all of a study's miners, and their steps in the timeline's order.
 import ./escapes { Escapes }
 import ./journeys { Journey }
+import ./miners { Step, next_step, read_sign }
 import ./recordings { Recording }
-import ./studies { Study }
+import ./studies { Start, Study }
 
 pub data Miner { name: Text, journey: Journey, soonest: Int? }
 
@@ -10,17 +11,61 @@ pub fn Miner.exit_time(self) -> Int? {
   if @journey.fate is :out { @journey.last.time } else { none }
 }
 
-pub type Evacuation { pub readonly miners: List<Miner> }
+// A step for the timeline, and its miner's position in the study.
+pub data Sighting { miner: Size, step: Step }
+
+fn is_earlier(a: Sighting, b: Sighting) -> Bool { (a.step.time, a.miner) < (b.step.time, b.miner) }
+
+pub type Evacuation {
+  pub readonly miners: List<Miner> = [],
+  recording: Recording,
+  shows_every_step: Bool,
+  upcoming: Heap<Sighting> = Heap(),  // only each miner's next, since there may be billions
+}
 
 // A miner can't be followed until the last change is known, so this has a run of its own.
-pub fn Evacuation.new(study: Study, seed: Int) -> Evacuation {
-  recording = Recording(study, seed)
+pub fn Evacuation.new(study: Study, seed: Int, shows_every_step: Bool) -> Evacuation {
+  var evacuation = Evacuation { recording: Recording(study, seed), shows_every_step }
   escapes = Escapes(study)
-  var miners = List<Miner>()
-  for name, start in study.miners {
-    journey = journeys.follow(recording, start)
-    miners.push(Miner { name, journey, soonest: escapes.soonest(start) })
+  for name, start in study.miners { evacuation.add(name, start, escapes.soonest(start)) }
+  evacuation
+}
+
+fn Evacuation.add(edit self, name: Str, start: Start, soonest: Int?) {
+  journey = journeys.follow(@recording, start)
+  first: Step? = if @shows_every_step {
+    read_sign(@recording, start.junction, start.time)
+  } else {
+    journey.notable.first()
   }
 
-  Evacuation { miners }
+  if first is some(step) {
+    @upcoming.push(Sighting { miner: @miners.size, step }, is_earlier)
+  }
+
+  @miners.push(Miner { name, journey, soonest })
+}
+
+// Takes the timeline's next sighting, if it comes before this tick or no tick is given.
+pub fn Evacuation.next_before(edit self, tick: Int?) -> Sighting? {
+  sighting = try @upcoming.peek()
+  if tick is some(end) and sighting.step.time >= end { return none }
+
+  @upcoming.pop(is_earlier)
+  if @step_after(sighting) is some(step) {
+    @upcoming.push(Sighting { ..sighting, step }, is_earlier)
+  }
+
+  sighting
+}
+
+fn Evacuation.step_after(self, sighting: Sighting) -> Step? {
+  journey = @miners[sighting.miner].journey
+  if not @shows_every_step {
+    shown = journey.notable.partition_point(step => step.time <= sighting.step.time)
+    return try journey.notable.get(shown)
+  }
+
+  step = try next_step(@recording, sighting.step)
+  if journey.fate is :circling(_) and step == journey.last { none } else { step }
 }

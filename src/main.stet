@@ -12,6 +12,7 @@ data Options {
   files: List<cli.FileOrDash>,  // the tunnel map, then what goes wrong (default: standard input)
   seed: Int = 1,                // chooses the random message faults
   heights: Bool,                // show each new height in the timeline
+  steps: Bool,                  // show each passage that a miner takes in the timeline
   summary: Bool,                // show only how the run ends
 }
 
@@ -46,17 +47,24 @@ fn play(study: Study, options: Options, print: fn([u8]) fails io.Error) -> Bool 
 
   report = Report(study.mine, options.heights)
   var simulation = Simulation(study, options.seed), last_change: Int? = none
-  evacuation = if study.miners.is_empty() { none } else { some(Evacuation(study, options.seed)) }
+  var evacuation: Evacuation? = none
+  if not study.miners.is_empty() { evacuation = Evacuation(study, options.seed, options.steps) }
   if not options.summary {
     print("Signs at the start\n{report.signs(simulation.outcomes(study.mine))}\nTimeline\n")
   }
 
   while simulation.advance() is some(entry) {
     last_change = entry.time
-    if not options.summary { print(report.entry(entry)) }
+    if not options.summary {
+      print_miners_before(entry.time, edit evacuation, report, print)
+      print(report.entry(entry))
+    }
   }
 
-  if not options.summary { print("\n") }
+  if not options.summary {
+    print_miners_before(none, edit evacuation, report, print)
+    print("\n")
+  }
 
   proof simulations.ends_settled(simulation)
   outcomes = simulation.outcomes(study.mine)
@@ -66,6 +74,18 @@ fn play(study: Study, options: Options, print: fn([u8]) fails io.Error) -> Bool 
   print(reports.messages(simulation.cables.traffic, last_change, simulation.network.is_quiet()))
   print(report.verdict(outcomes))
   outcomes.all(outcome => outcome.is_right())
+}
+
+fn print_miners_before(
+  tick: Int?,
+  edit evacuation: Evacuation?,
+  report: Report,
+  print: fn([u8]) fails io.Error,
+) {
+  edit followed = evacuation else return
+  while followed.next_before(tick) is some(sighting) {
+    print(report.step(followed.miners[sighting.miner].name, sighting.step))
+  }
 }
 
 fn main() -> u8 {

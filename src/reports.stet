@@ -3,6 +3,7 @@ import unicode
 import ./cables { Traffic }
 import ./evacuations { Miner }
 import ./heights { Height, Junction, Reason }
+import ./miners { Step }
 import ./mines { Mine, Passage }
 import ./signs { Display }
 import ./simulations { Entry, Reaction }
@@ -23,13 +24,33 @@ pub fn Report.new(mine: Mine, shows_heights: Bool) -> Report {
 
 // One line of the timeline.
 pub fn Report.entry(self, entry: Entry) -> Text {
-  time = "{entry.time}".pad_start(time_width)
   change = match entry.change {
     :closure(closure) => "CLOSED: {@passage(closure.first.junction, closure.second.junction)}"
     :reaction(reaction) => @reaction(reaction)
   }
 
-  "{time}  {change}\n"
+  timeline_line(entry.time, change)
+}
+
+// A miner's line of the timeline.
+pub fn Report.step(self, name: Str, step: Step) -> Text {
+  timeline_line(step.time, "MINER {name}: {@action(step)}")
+}
+
+fn timeline_line(time: Int, text: Str) -> Text {
+  column = "{time}".pad_start(time_width)
+  "{column}  {text}\n"
+}
+
+fn Report.action(self, step: Step) -> Text {
+  junction = @mine.name(step.junction)
+  match step.action {
+    :leave(to) => "leaves {junction} for {@mine.name(to)}"
+    :turn_back(_) => "turns back to {junction}"
+    :wait => "waits at {junction}"
+    :get_out => "out by {junction}"
+    :shelter => "shelters in {junction}"
+  }
 }
 
 fn Report.reaction(self, reaction: Reaction) -> Text {
@@ -115,8 +136,7 @@ pub fn Report.miners(self, miners: [Miner]) -> Text {
 fn Report.fate(self, miner: Miner) -> Text {
   last = miner.journey.last
   match miner.journey.fate {
-    :out => "out by {@mine.name(last.junction)} at {last.time}"
-    :shelter => "shelters in {@mine.name(last.junction)} at {last.time}"
+    :out | :shelter => "{@action(last)} at {last.time}"
     :circling(circle) => "CIRCLING {@names(circle)}"
   }
 }
