@@ -1,6 +1,7 @@
 import random
 import ./helpers { random_evacuation, study_of }
 import ./models
+import ./simulations { Simulation }
 
 fn journey_in(text: Str) -> Journey {
   study = study_of(text)
@@ -64,6 +65,25 @@ test "a journey agrees with a model that goes tick by tick" (seed: u32) {
     ticks = models.displays_by_tick(study, seed)
     for _, start in study.miners {
       expect follow(recording, start) == models.journey(study, ticks, start).0
+    }
+  }
+}
+
+test "nobody shelters with a way out, or circles when messages settle" (seed: u32) {
+  var rng = random.new(seed)
+  for _ in 0..10 {
+    study = random_evacuation(edit rng)
+    recording = Recording(study, seed)
+    var simulation = Simulation(study, seed)
+    while simulation.advance() is not none {}
+    for _, start in study.miners {
+      Journey { fate, last, .. } = follow(recording, start)
+      closed = study.closures.keys().filter(passage => study.closures[passage].time <= last.time)
+      match fate {
+        :out => expect study.mine.places[last.junction].is_exit
+        :shelter => expect models.distances(study.mine, Set.of(closed))[last.junction] is none
+        :circling(_) => expect not simulation.network.is_quiet()
+      }
     }
   }
 }
