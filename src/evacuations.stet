@@ -3,7 +3,8 @@ import ./escapes { Escapes }
 import ./journeys { Journey }
 import ./miners { Step, next_step, read_sign }
 import ./recordings { Recording }
-import ./studies { Start, Study }
+import ./stretches { Stretches }
+import ./studies { Study }
 
 pub data Miner { name: Text, journey: Journey, soonest: Int? }
 
@@ -17,33 +18,33 @@ pub data Sighting { miner: Size, step: Step }
 fn is_earlier(a: Sighting, b: Sighting) -> Bool { (a.step.time, a.miner) < (b.step.time, b.miner) }
 
 pub type Evacuation {
-  pub readonly miners: List<Miner> = [],
+  pub readonly miners: List<Miner>,
   recording: Recording,
   shows_every_step: Bool,
-  upcoming: Heap<Sighting> = Heap(),  // only each miner's next, since there may be billions
+  upcoming: Heap<Sighting>,  // only each miner's next, since there may be billions
 }
 
 // A miner can't be followed until the last change is known, so this has a run of its own.
 pub fn Evacuation.new(study: Study, seed: Int, shows_every_step: Bool) -> Evacuation {
-  var evacuation = Evacuation { recording: Recording(study, seed), shows_every_step }
+  recording = Recording(study, seed)
   escapes = Escapes(study)
-  for name, start in study.miners { evacuation.add(name, start, escapes.soonest(start)) }
-  evacuation
-}
+  var stretches = Stretches(recording), miners = List<Miner>(), upcoming = Heap<Sighting>()
+  for name, start in study.miners {
+    journey = journeys.follow(edit stretches, start)
+    first: Step? = if shows_every_step {
+      read_sign(recording, start.junction, start.time)
+    } else {
+      journey.notable.first()
+    }
 
-fn Evacuation.add(edit self, name: Str, start: Start, soonest: Int?) {
-  journey = journeys.follow(@recording, start)
-  first: Step? = if @shows_every_step {
-    read_sign(@recording, start.junction, start.time)
-  } else {
-    journey.notable.first()
+    if first is some(step) {
+      upcoming.push(Sighting { miner: miners.size, step }, is_earlier)
+    }
+
+    miners.push(Miner { name, journey, soonest: escapes.soonest(start) })
   }
 
-  if first is some(step) {
-    @upcoming.push(Sighting { miner: @miners.size, step }, is_earlier)
-  }
-
-  @miners.push(Miner { name, journey, soonest })
+  Evacuation { miners, recording, shows_every_step, upcoming }
 }
 
 // Takes the timeline's next sighting, if it comes before this tick or no tick is given.

@@ -1,8 +1,7 @@
 // Follows one miner from their start to their fate.
 import ./heights { Junction }
 import ./miners { Step, next_step, read_sign }
-import ./mines { Passage }
-import ./recordings { Recording }
+import ./stretches { Stretches }
 import ./studies { Start }
 
 pub type Fate = out | shelter | circling(List<Junction>)
@@ -13,55 +12,33 @@ pub data Journey {
   notable: List<Step>,  // all their steps but those that leave a junction
 }
 
-pub fn follow(recording: Recording, start: Start) -> Journey {
-  var step = read_sign(recording, start.junction, start.time)
-  var notable = List<Step>(), departures = Map<Junction, Int>()
+pub fn follow(edit stretches: Stretches, start: Start) -> Journey {
+  var step = read_sign(stretches.recording, start.junction, start.time), notable = List<Step>()
+  var trail = Set<Junction>()  // the junctions that they've left since the last change, in order
   loop {
-    if step.action is :leave(_) {
-      if departures.get(step.junction) is some(left) {
-        if left >= recording.last_change {
-          circle = departures.keys().filter(junction => departures[junction] >= left)
-          return Journey { fate: :circling(circle.sorted()), last: step, notable }
-        }
-
-        // Starting afresh means that looking ahead never costs more than the walking did.
-        if step.time < recording.last_change {
-          step = skip_laps(recording, step, departures.size)
-          departures = Map()
-        }
-      }
-
-      departures[step.junction] = step.time
-    } else {
+    if step.action is not :leave(_) {
       notable.push(step)
+    } else if stretches.find(step.junction, step.time) is some(stretch) {
+      step = read_sign(stretches.recording, stretch.to, step.time + stretch.ticks)
+      continue
+    } else if trail.has(step.junction) {
+      return Journey {
+        fate: :circling(circle_from(step.junction, trail.keys())),
+        last: step,
+        notable,
+      }
+    } else if step.time >= stretches.recording.last_change {
+      trail.add(step.junction)
     }
 
-    step = next_step(recording, step) else break
+    step = next_step(stretches.recording, step) else break
   }
 
   Journey { fate: if step.action is :get_out { :out } else { :shelter }, last: step, notable }
 }
 
-// If this step starts a circle of at most so many passages, returns its last repeat before one of
-// the circle's own signs or passages changes, and before the last change. Otherwise returns the
-// step.
-fn skip_laps(recording: Recording, step: Step, max_passages: Int) -> Step {
-  var ahead = step, horizon = recording.last_change
-  for _ in 0..max_passages {
-    :leave(to) = ahead.action else break
-    turn = recording.tracks[ahead.junction].at(ahead.time).until
-    closing = recording.study.closing_time(Passage(ahead.junction, to))
-    if turn is some(time) { horizon = min(horizon, time) }
-    if closing is some(time) { horizon = min(horizon, time) }
-
-    ahead = next_step(recording, ahead) else panic("a miner who leaves has a next step")
-    if ahead.time >= horizon { break }
-    if ahead.junction == step.junction {
-      lap = ahead.time - step.time
-      laps = (horizon - 1 - step.time) / lap
-      return Step { ..step, time: step.time + laps * lap }
-    }
-  }
-
-  step
+// Leaves out the junctions that only led to the circle, and puts the rest in the map's order.
+fn circle_from(junction: Junction, trail: [Junction]) -> List<Junction> {
+  first = trail.find(junction) else panic("a circle starts on the trail")
+  trail[first..].sorted()
 }

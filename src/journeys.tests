@@ -2,10 +2,13 @@ import random
 import ./helpers { random_evacuation, study_of }
 import ./models
 import ./simulations { Simulation }
+import ./recordings { Recording }
 
 fn journey_in(text: Str) -> Journey {
   study = study_of(text)
-  follow(Recording(study, 1), study.miners["m"])
+  recording = Recording(study, 1)
+  var stretches = Stretches(recording)
+  follow(edit stretches, study.miners["m"])
 }
 
 test "a miner turns back even in the tick that they'd arrive, and returns as slowly as they came" {
@@ -57,16 +60,34 @@ test "a miner isn't circling for good until the last change, even if that's far 
   expect journey.fate == :circling([1, 2]) and journey.last.time == 1_000_000_002
 }
 
+fn expect_modeled_journeys(study: studies.Study, seed: Int) {
+  recording = Recording(study, seed)
+  var stretches = Stretches(recording)
+  ticks = models.displays_by_tick(study, seed)
+  for _, start in study.miners {
+    expect follow(edit stretches, start) == models.journey(study, ticks, start).0
+  }
+}
+
 test "a journey agrees with a model that goes tick by tick" (seed: u32) {
   var rng = random.new(seed)
-  for _ in 0..5 {
-    study = random_evacuation(edit rng)
-    recording = Recording(study, seed)
-    ticks = models.displays_by_tick(study, seed)
-    for _, start in study.miners {
-      expect follow(recording, start) == models.journey(study, ticks, start).0
-    }
+  for _ in 0..5 { expect_modeled_journeys(random_evacuation(edit rng), seed) }
+}
+
+// Random mines seldom have a circle of more than two junctions.
+test "a journey agrees with the model on a long circle that keeps moving" (seed: u32) {
+  var rng = random.new(seed), text = "passage top next 0\n"
+  pillars = rng.between(1, 8)
+  for at in 0..pillars {
+    text.add("passage {at} left{at} {at + 1} right{at} {at}\n")
+    text.add("walk {at} left{at} {rng.between(1, 5)}\n")
+    text.add("close {at} left{at} at {rng.between(30, 600)} noticed after {rng.below(9)} 0\n")
+    text.add("miner {at} at {at} from {rng.below(100)}\n")
   }
+
+  text.add("passage {pillars} top shaft\nexit shaft\nclose shaft top at 0\n")
+  text.add("jam top {pillars} from 0\njam top next from 2{each("", " until 500")}")
+  expect_modeled_journeys(study_of(text), seed)
 }
 
 test "nobody shelters with a way out, or circles when messages settle" (seed: u32) {
@@ -74,10 +95,11 @@ test "nobody shelters with a way out, or circles when messages settle" (seed: u3
   for _ in 0..10 {
     study = random_evacuation(edit rng)
     recording = Recording(study, seed)
+    var stretches = Stretches(recording)
     var simulation = Simulation(study, seed)
     while simulation.advance() is not none {}
     for _, start in study.miners {
-      Journey { fate, last, .. } = follow(recording, start)
+      Journey { fate, last, .. } = follow(edit stretches, start)
       closed = study.closures.keys().filter(passage => study.closures[passage].time <= last.time)
       match fate {
         :out => expect study.mine.places[last.junction].is_exit

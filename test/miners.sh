@@ -39,3 +39,20 @@ code=0
 timeout 60 "$PROGRAM" ring > out || code=$?
 test "$code" -eq 1
 test "$(awk -F, '/CIRCLING/ && NF == 5000' out | wc -l)" -eq 1000
+
+# The same circle, but past 3,300 pillars. One side of each closes in turn, so the circle keeps moving.
+awk 'BEGIN {
+  print "passage top next 0"
+  for (at = 0; at < 3300; at++) {
+    print "passage", at, "left" at, at + 1, "right" at, at
+    print "close", at, "left" at, "at", (at + 1) * 300000
+  }
+  print "passage 3300 top shaft\nexit shaft\nclose shaft top at 0"
+  print "jam top 3300 from 0\njam top next from 2"
+  for (miner = 0; miner < 1000; miner++) print "miner", miner, "at", miner
+}' > pillars
+
+code=0
+timeout 60 "$PROGRAM" pillars > out || code=$?
+test "$code" -eq 1
+test "$(awk -F, '/CIRCLING/ && NF == 6603 && !/left/' out | wc -l)" -eq 1000
