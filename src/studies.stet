@@ -36,6 +36,10 @@ pub fn Study.walking_time(self, passage: Passage) -> WalkingTime {
 
 pub fn Study.closing_time(self, passage: Passage) -> Ticks? { @closures.get(passage)?.time }
 
+pub spec fn Study.is_closed(self, passage: Passage, time: Int) -> Bool {
+  @closures.get(passage) is some(closure) and closure.time <= time
+}
+
 pub spec fn Study.closes(self, passage: Passage) -> Bool {
   any _, closure in @closures { closure.passage() == passage }
 }
