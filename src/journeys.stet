@@ -1,7 +1,11 @@
 // Follows one miner from their start to their fate.
+part proofs/journeys
+
 import ./heights { Junction }
 import ./miners { Step, next_step, read_sign }
-import ./stretches { Stretches }
+import ./mines
+import ./recordings { Recording }
+import ./stretches { Stretches, walks_freely }
 import ./studies { Start }
 
 pub type Fate = out | shelter | circling(List<Junction>)
@@ -12,14 +16,49 @@ pub data Journey {
   notable: List<Step>,  // all their steps but those that leave a junction
 }
 
+// Whether the rules bring a miner to this step, when they're applied one step at a time.
+pub spec fn takes(recording: Recording, start: Start, step: Step) -> Bool {
+  decreases step.time - start.time
+
+  if step.time <= start.time {
+    return step.time == start.time
+      and step.junction == start.junction
+      and miners.obeys_sign(recording, step)
+  }
+
+  any previous: Step {
+    previous.time < step.time
+      and miners.leads_to(recording, previous, step)
+      and takes(recording, start, previous)
+  }
+}
+
 pub fn follow(edit stretches: Stretches, start: Start) -> Journey {
+  spec recording = (old stretches).recording
+  claim identical(stretches.recording, recording)
+
+  // Skipping ahead changes neither where they get to, nor when.
+  claim takes(recording, start, result.last)
+  claim every step in result.notable { takes(recording, start, step) }
+  claim miners.obeys_sign(recording, result.last)
+  claim (result.fate is :out) == (result.last.action is :get_out)
+    and (result.fate is :shelter) == (result.last.action is :shelter)
+
   var step = read_sign(stretches.recording, start.junction, start.time), notable = List<Step>()
   var trail = Set<Junction>()  // the junctions that they've left since the last change, in order
   loop {
+    invariant identical(stretches.recording, recording)
+    invariant takes(recording, start, step)
+    invariant every earlier in notable { takes(recording, start, earlier) }
+    invariant miners.obeys_sign(recording, step)
+      or (step.action is :turn_back(walked) and walked > 0)
+
+    spec previous = step
     if step.action is not :leave(_) {
       notable.push(step)
     } else if stretches.find(step.junction, step.time) is some(stretch) {
       step = read_sign(stretches.recording, stretch.to, step.time + stretch.ticks)
+      proof free_walks_are_taken(recording, start, previous, step)
       continue
     } else if trail.has(step.junction) {
       return Journey {

@@ -4,6 +4,8 @@
 // the arrows that ranks at least as high, which is made up of the stretches of those between. So a
 // long walk is only a few stretches, and a sign that turns spoils only a few. The stretch of a
 // circle's highest junction is a whole lap.
+part proofs/stretches
+
 import random
 import ./heights { Junction }
 import ./mines { Passage }
@@ -18,6 +20,28 @@ pub type Stretches {
   ranks: List<Int>,
   known: List<Stretch?>,
 }
+  claim every from, remembered in @known {
+    if remembered is some(stretch) { stretch.is_real(@recording, from) }
+  }
+
+// Whether someone who follows the arrows from this time is at `to` at `arrival`, having neither
+// waited nor turned back, and having left each junction before the last change.
+pub spec fn walks_freely(
+  recording: Recording,
+  from: Junction,
+  time: Int,
+  to: Junction,
+  arrival: Int,
+) -> Bool {
+  decreases arrival - time
+
+  if time >= arrival { return time == arrival and from == to }
+  some(:arrow(next)) = recording.display(from, time) else return false
+  later = time + recording.study.walking_time(Passage(from, next))
+  time < recording.last_change
+    and not recording.study.is_closed(Passage(from, next), later)
+    and walks_freely(recording, next, later, to, arrival)
+}
 
 pub fn Stretches.new(recording: Recording) -> Stretches {
   // The ranks affect only the speed, so any seed will do.
@@ -30,14 +54,33 @@ pub fn Stretches.new(recording: Recording) -> Stretches {
 // a passage at once, nor from the last change on, when each junction may show that they're
 // circling.
 pub fn Stretches.find(edit self, from: Junction, time: Int) -> Stretch? {
+  claim identical(@recording, old @recording)
+  claim if result is some(found) {
+    found.ticks > 0 and walks_freely(@recording, from, time, found.to, time + found.ticks)
+  }
+
+  claim if result is some(found) {
+    found.earliest <= time <= found.latest and found.is_real(@recording, from)
+  }
+
   var stretch = try (@recall(from, time) else one_passage(@recording, from, time))
   while @ranks[stretch.to] < @ranks[from] {
+    invariant identical(@recording, old @recording)
+    invariant stretch.earliest <= time <= stretch.latest and stretch.is_real(@recording, from)
+
     next = @find(stretch.to, time + stretch.ticks) else break
+    spec first = stretch
     stretch = stretch.then(next)
+    proof stretches_join(@recording, from, first, next, stretch)
   }
 
   @known[from] = stretch
-  if stretch.to == from { stretch.all_laps(time) } else { stretch }
+  if stretch.to != from { return stretch }
+
+  // It's a lap, which they go around for as long as it can still be started.
+  laps = (stretch.latest - time) / stretch.ticks + 1
+  proof laps_repeat(@recording, stretch, time, laps)
+  Stretch { to: from, ticks: laps * stretch.ticks, earliest: time, latest: time }
 }
 
 fn Stretches.recall(self, from: Junction, time: Int) -> Stretch? {
@@ -46,6 +89,10 @@ fn Stretches.recall(self, from: Junction, time: Int) -> Stretch? {
 }
 
 fn one_passage(recording: Recording, from: Junction, time: Int) -> Stretch? {
+  claim if result is some(found) {
+    found.earliest <= time <= found.latest and found.is_real(recording, from)
+  }
+
   showing = recording.tracks[from].at(time)
   :arrow(to) = showing.display else return none
   passage = Passage(from, to)
@@ -67,10 +114,4 @@ fn Stretch.then(self, next: Stretch) -> Stretch {
     earliest: max(@earliest, next.earliest - @ticks),
     latest: min(@latest, next.latest - @ticks),
   }
-}
-
-// Goes around this lap, from this time on, for as long as it can still be started.
-fn Stretch.all_laps(self, time: Int) -> Stretch {
-  laps = (@latest - time) / @ticks + 1
-  Stretch { ..self, ticks: laps * @ticks, earliest: time, latest: time }
 }

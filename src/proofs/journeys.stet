@@ -1,0 +1,21 @@
+// Why a journey is the one that the rules give, one step at a time.
+part of journeys
+
+proof fn free_walks_are_taken(recording: Recording, start: Start, step: Step, end: Step) {
+  require takes(recording, start, step) and miners.obeys_sign(recording, step)
+  require walks_freely(recording, step.junction, step.time, end.junction, end.time)
+  require miners.obeys_sign(recording, end)
+  claim takes(recording, start, end)
+  decreases end.time - step.time
+
+  if step.time < end.time and step.action is :leave(junction) {
+    time = step.time + recording.study.walking_time(mines.Passage(step.junction, junction))
+    if time < end.time and recording.display(junction, time) is some(:arrow(to)) {
+      next = Step { time, junction, action: :leave(to) }
+      prove miners.leads_to(recording, step, next)
+      free_walks_are_taken(recording, start, next, end)
+    } else {
+      prove miners.leads_to(recording, step, end)
+    }
+  }
+}
