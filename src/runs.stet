@@ -76,3 +76,20 @@ pub spec fn Simulation.shows(self, displays: [Display]) -> Bool {
   displays.size == @network.signs.size
     and every junction, sign in @network.signs { displays[junction] == sign.display() }
 }
+
+pub spec fn Simulation.now(self) -> Int { @agenda.now }
+
+pub spec fn reaction_in(change: Change?) -> Reaction? {
+  if change is some(:reaction(reaction)) { reaction } else { none }
+}
+
+// Whether this reaction is the only difference in what the signs show.
+pub spec fn tells_all(told: Reaction?, before: Network, after: Network) -> Bool {
+  before.signs.size == after.signs.size and every junction, sign in after.signs {
+    if told is some(reaction) and reaction.junction == junction {
+      reaction.before == before.signs[junction].display() and reaction.after == sign.display()
+    } else {
+      sign.display() == before.signs[junction].display()
+    }
+  }
+}

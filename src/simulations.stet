@@ -37,6 +37,13 @@ pub type Simulation {
     @study.closes(passage) and @cables.faults.is_dead_by(passage, @agenda.now)
   }
 
+  // None closes early.
+  claim every passage in @closed {
+    any _, closure in @study.closures {
+      closure.passage() == passage and closure.time <= @agenda.now
+    }
+  }
+
   claim every passage: Passage {
     @cables.faults.kills(passage) == (@closed.has(passage) or @study.faults.kills(passage))
   }
@@ -95,6 +102,14 @@ pub fn Simulation.advance(edit self) -> Entry? {
   claim @overlooks_nothing()
   claim if result is none { @is_played_out() }
 
+  // No change of a sign is left out, or given the wrong time.
+  claim tells_all(
+    if result is some(entry) { reaction_in(entry.change) } else { none },
+    old @network,
+    @network,
+  )
+  claim if result is some(entry) { entry.time == @now() }
+
   // Each task that comes off the agenda is performed, once and before the next.
   claim before Simulation.perform(_, due) { last Agenda.next returned some(due) }
   claim before Agenda.next(_) { Simulation.perform.calls.size == Agenda.next.calls.size }
@@ -102,6 +117,7 @@ pub fn Simulation.advance(edit self) -> Entry? {
 
   while @agenda.next() is some(task) {
     invariant @overlooks_nothing() and identical(@study, old @study)
+    invariant tells_all(none, old @network, @network)
 
     if @perform(task) is some(change) { return Entry { time: @agenda.now, change } }
   }
@@ -143,6 +159,7 @@ fn Simulation.perform(edit self, task: Task) -> Change? {
   proved require is_genuine(task, @study, @closed, @network)
   proved require is_on_time(task, @agenda.now, @study)
   claim not @overlooks(task)
+  claim tells_all(reaction_in(result), old @network, @network)
 
   // A passage closes when that's due, and in no other way. It never reopens.
   claim every passage: Passage {
@@ -211,6 +228,7 @@ fn Simulation.close(edit self, closure: Closure) {
 
 fn Simulation.deliver(edit self, from: Junction, to: Junction, event: Event) -> Reaction? {
   proved require @network.could_send(from, to, event)
+  claim tells_all(result, old @network, @network)
 
   if not @cables.receive(Passage(from, to), @agenda.now) { return none }
   @react(to, event)
@@ -220,6 +238,7 @@ fn Simulation.react(edit self, junction: Junction, event: Event) -> Reaction? {
   proved require @network.is_possible(junction, event)
   proved require if event is :closed(neighbor) { @closed.has(Passage(junction, neighbor)) }
   claim if event is :closed(neighbor) { @network.knows_closed(junction, neighbor) }
+  claim tells_all(result, old @network, @network)
 
   before = @network.signs[junction].display()
   reason = @network.handle(junction, event)
