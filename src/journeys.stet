@@ -44,6 +44,15 @@ pub fn follow(edit stretches: Stretches, start: Start) -> Journey {
   claim (result.fate is :out) == (result.last.action is :get_out)
     and (result.fate is :shelter) == (result.last.action is :shelter)
 
+  // Nobody shelters while they have a way out, and if messages settle, nobody is left circling.
+  claim if result.fate is :shelter {
+    every passages: Int {
+      not recording.study.has_way_out(result.last.junction, result.last.time, passages)
+    }
+  }
+
+  claim if recording.is_settled() { result.fate is not :circling(_) }
+
   var step = read_sign(stretches.recording, start.junction, start.time), notable = List<Step>()
   var trail = Set<Junction>()  // the junctions that they've left since the last change, in order
   loop {
@@ -52,7 +61,12 @@ pub fn follow(edit stretches: Stretches, start: Start) -> Journey {
     invariant every earlier in notable { takes(recording, start, earlier) }
     invariant miners.obeys_sign(recording, step)
       or (step.action is :turn_back(walked) and walked > 0)
+    invariant every junction in trail {
+      step.time >= recording.last_change
+        and (not recording.is_settled() or is_below(recording, step.junction, junction))
+    }
 
+    proof settled_steps_descend(recording, step)
     spec previous = step
     if step.action is not :leave(_) {
       notable.push(step)

@@ -1,6 +1,10 @@
 // What each sign showed at each tick of a run. Miners only read this, so they can't affect the
 // signs.
+part proofs/recordings
+
 import ./heights { Junction }
+import ./mines { Passage }
+import ./networks
 import ./signs { Display }
 import ./simulations { Simulation }
 import ./studies { Study }
@@ -52,21 +56,62 @@ pub type Recording {
   pub readonly study: read Study,
   pub readonly tracks: List<Track>,
   pub readonly last_change: Int,  // This is 0 if nothing changes.
+  pub readonly ended: ProofOnly<Simulation>,
 }
+  claim every junction, track in @tracks { track.is_honest(@study, junction) }
+
+  // From the last change on, the signs are as the run left them.
+  claim identical(@ended.study, @study) and @ended.is_played_out()
+  claim every passage, _ in @study.closures { @ended.closed.has(passage) }
+  claim are_current(@tracks, @ended, @last_change)
+
+// Just the exits show EXIT, arrows follow the map, and only a junction with no way out shows
+// SHELTER.
+pub spec fn is_honest(display: Display, study: Study, junction: Junction, time: Int) -> Bool {
+  place = study.mine.places.get(junction) else return false
+  match display {
+    :exit => place.is_exit
+    :arrow(to) => not place.is_exit and place.neighbors.has(to)
+    :shelter => every passages: Int { not study.has_way_out(junction, time, passages) }
+  }
+}
+
+pub spec fn Recording.is_settled(self) -> Bool { networks.is_acknowledged(@ended.network) }
 
 pub spec fn Recording.display(self, junction: Junction, time: Int) -> Display? {
   if junction < @tracks.size { @tracks[junction].display(time) } else { none }
 }
 
 pub fn Recording.new(study: Study, seed: Int) -> Recording {
+  require study.closures.all((passage, closure) => closure.passage() == passage)
+  claim identical(result.study, study)
+
   var simulation = Simulation(study, seed), last_change = 0
   var tracks = simulation.network.signs.map(sign => Track { first: sign.display() })
+  prove every junction, sign in simulation.network.signs {
+    every time: Int { is_honest(sign.display(), study, junction, time) }
+  } by {
+    signs_are_honest(simulation, junction, time)
+  }
+
   while simulation.advance() is some(entry) {
+    invariant identical(simulation.study, study) and simulation.overlooks_nothing()
+    invariant are_current(tracks, simulation, last_change) and last_change <= simulation.now()
+    invariant every junction, track in tracks { track.is_honest(study, junction) }
+
     last_change = entry.time
     if entry.change is :reaction(reaction) and reaction.after != reaction.before {
+      prove every time: Int {
+        if time >= entry.time and reaction.junction < tracks.size {
+          is_honest(reaction.after, study, reaction.junction, time)
+        }
+      } by {
+        signs_are_honest(simulation, reaction.junction, time)
+      }
+
       tracks[reaction.junction].turn(entry.time, reaction.after)
     }
   }
 
-  Recording { study, tracks, last_change }
+  Recording { study, tracks, last_change, ended: proof_only(simulation) }
 }

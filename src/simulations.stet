@@ -108,7 +108,7 @@ pub fn Simulation.advance(edit self) -> Entry? {
     old @network,
     @network,
   )
-  claim if result is some(entry) { entry.time == @now() }
+  claim if result is some(entry) { entry.time == @now() and entry.time >= (old self).now() }
 
   // Each task that comes off the agenda is performed, once and before the next.
   claim before Simulation.perform(_, due) { last Agenda.next returned some(due) }
@@ -117,7 +117,7 @@ pub fn Simulation.advance(edit self) -> Entry? {
 
   while @agenda.next() is some(task) {
     invariant @overlooks_nothing() and identical(@study, old @study)
-    invariant tells_all(none, old @network, @network)
+    invariant tells_all(none, old @network, @network) and @now() >= (old self).now()
 
     if @perform(task) is some(change) { return Entry { time: @agenda.now, change } }
   }

@@ -40,6 +40,17 @@ pub spec fn Study.is_closed(self, passage: Passage, time: Int) -> Bool {
   @closures.get(passage) is some(closure) and closure.time <= time
 }
 
+// Whether at most so many passages lead from here to an exit, all of them open at this time.
+pub spec fn Study.has_way_out(self, from: Junction, time: Int, passages: Int) -> Bool {
+  decreases passages
+
+  if from >= @mine.places.size or passages < 0 { return false }
+  @mine.places[from].is_exit
+    or (passages > 0 and any to in @mine.places[from].neighbors {
+      not @is_closed(Passage(from, to), time) and @has_way_out(to, time, passages - 1)
+    })
+}
+
 pub spec fn Study.closes(self, passage: Passage) -> Bool {
   any _, closure in @closures { closure.passage() == passage }
 }

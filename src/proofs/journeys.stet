@@ -19,3 +19,19 @@ proof fn free_walks_are_taken(recording: Recording, start: Start, step: Step, en
     }
   }
 }
+
+spec fn is_below(recording: Recording, low: Junction, high: Junction) -> Bool {
+  signs = recording.ended.network.signs
+  low < signs.size and high < signs.size and signs[low].height < signs[high].height
+}
+
+// Once messages settle, each arrow leads to a lower sign, by a passage that never closes.
+proof fn settled_steps_descend(recording: Recording, step: Step) {
+  claim if recording.is_settled()
+      and step.time >= recording.last_change
+      and miners.obeys_sign(recording, step)
+      and step.action is :leave(to) {
+    is_below(recording, to, step.junction)
+      and not recording.study.closures.has(mines.Passage(step.junction, to))
+  }
+}
