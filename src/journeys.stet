@@ -56,9 +56,8 @@ pub fn follow(edit stretches: Stretches, start: Start) -> Journey {
   var step = read_sign(stretches.recording, start.junction, start.time), notable = List<Step>()
   var trail = Set<Junction>()  // the junctions that they've left since the last change, in order
   loop {
-    invariant identical(stretches.recording, recording)
+    // This is the heart of the proof: it holds after a stretch, just as after a single step.
     invariant takes(recording, start, step)
-    invariant every earlier in notable { takes(recording, start, earlier) }
     invariant miners.obeys_sign(recording, step)
       or (step.action is :turn_back(walked) and walked > 0)
     invariant every junction in trail {

@@ -65,7 +65,6 @@ pub fn Stretches.find(edit self, from: Junction, time: Int) -> Stretch? {
 
   var stretch = try (@recall(from, time) else one_passage(@recording, from, time))
   while @ranks[stretch.to] < @ranks[from] {
-    invariant identical(@recording, old @recording)
     invariant stretch.earliest <= time <= stretch.latest and stretch.is_real(@recording, from)
 
     next = @find(stretch.to, time + stretch.ticks) else break

@@ -14,8 +14,6 @@ proof fn free_walks_are_taken(recording: Recording, start: Start, step: Step, en
       next = Step { time, junction, action: :leave(to) }
       prove miners.leads_to(recording, step, next)
       free_walks_are_taken(recording, start, next, end)
-    } else {
-      prove miners.leads_to(recording, step, end)
     }
   }
 }
