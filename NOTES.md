@@ -47,8 +47,8 @@ None.
   messages from settling. A junction with no way out is misled by any arrow, even one to a shelter.
 - A message is lost if its cable is down when it's sent, or when it would arrive.
 - The same input and seed always give the same output. The seed is 1 unless it's given.
-- "The last change" is the timeline's last line that isn't a miner's, even if that's a sign that sees
-  a closure and stays as it is.
+- "The last change" is the timeline's last line that isn't a miner's, even if that's a sign that
+  sees a closure and stays as it is.
 - A miner sees only what a sign shows at the end of a tick, however often it turned in that tick.
 - `turns back to A` has the time of the closure. The miner reads A's sign on getting back there.
 - A stay lasts until the miner leaves or shelters, even if the sign turns to another closed passage.

@@ -40,7 +40,7 @@ timeout 60 "$PROGRAM" ring > out || code=$?
 test "$code" -eq 1
 test "$(awk -F, '/CIRCLING/ && NF == 5000' out | wc -l)" -eq 1000
 
-# The same circle, but past 3,300 pillars. One side of each closes in turn, so the circle keeps moving.
+# The same circle, but past 3,300 pillars. One side of each closes in turn, so it keeps moving.
 awk 'BEGIN {
   print "passage top next 0"
   for (at = 0; at < 3300; at++) {
