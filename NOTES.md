@@ -1,12 +1,17 @@
 # Notes
 
 ## Open questions about the spec
-None.
+- **Should a sign hold an arrow that has become uphill?** The ticket for `hold` says that a sign
+  keeps its arrow until the hold ends. SPEC.md says that a sign points downhill, never into a passage
+  that it knows is closed, and that arrows don't circle once messages settle. A sign that held its
+  arrow into a dead end would leave a circle for the rest of the hold, and it can't tell when
+  messages have settled elsewhere. So SPEC.md wins, and such a hold is cut short (rule 11). The cost
+  is that a sign may still turn twice in one tick, however long the hold.
 
 ## Rules that must always hold
 1. A sign never points into a passage that it knows is closed.
 2. Once messages settle, following the arrows from any junction that has a way out reaches an exit,
-   without circling.
+   without circling, even while signs are holding their arrows.
 3. A sign that still has a downhill passage doesn't raise its height.
 4. Nobody is told to shelter while they have a way out, even for a moment.
 5. Once messages settle, every chamber that has no way out is told to shelter.
@@ -17,6 +22,10 @@ None.
 9. No miner shelters while they have a way out, and if messages settle, every miner gets out or
    shelters.
 10. Miners and walking times only add lines to the report, for every seed.
+11. A sign holds an arrow only while that passage is open and downhill, as far as it knows. SHELTER
+    is never held back.
+12. A hold changes only which arrows show along the way. The heights, the messages, the signs at the
+    end and the exit code are the same as without it, for every seed. `hold 0` changes nothing.
 
 ## Other rules
 - A closure is for good. That's what lets a sign be certain of a cutoff.
@@ -26,6 +35,9 @@ None.
 - A sign takes a tick's events one at a time, and may turn twice in one tick. Messages that are due
   come before a closure that it sees with no lag, so its first turn may be toward a passage that
   closed in that tick.
+- A sign whose hold is cut short turns at once to its lowest neighbor, with the usual `turns from`.
+  That starts a new hold of the full length, and the old one's end no longer counts.
+- Whether a held arrow is still downhill is judged after any raise that the same event causes.
 - Lines end with LF or CR LF. Any other break inside one, such as a lone CR, is refused, even in a
   comment.
 - Any Unicode space separates words, and invisible characters such as a byte-order mark are dropped.
@@ -48,7 +60,7 @@ None.
 - A message is lost if its cable is down when it's sent, or when it would arrive.
 - The same input and seed always give the same output. The seed is 1 unless it's given.
 - "The last change" is the timeline's last line that isn't a miner's, even if that's a sign that
-  sees a closure and stays as it is.
+  sees a closure and stays as it is, or turns as a hold ends. A hold that ends with no turn isn't one.
 - A miner sees only what a sign shows at the end of a tick, however often it turned in that tick.
 - `turns back to A` has the time of the closure. The miner reads A's sign on getting back there.
 - A stay lasts until the miner leaves or shelters, even if the sign turns to another closed passage.
