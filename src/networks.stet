@@ -1,4 +1,4 @@
-// All the signs of a mine, and the three things that can happen to one. When they happen, in what
+// All the signs of a mine, and the things that can happen to one. When they happen, in what
 // order and how often is up to the caller.
 part guarantees
 part histories
@@ -74,7 +74,7 @@ pub spec fn Network.could_send(self, from: Junction, to: Junction, message: Even
   match message {
     :announced(height) => height.junction == from and @held.has(height)
     :acknowledged(sender, height) => sender == from and height <= link.heard
-    :closed(_) => false
+    :closed(_) | :hold_ended => false
   }
 }
 
@@ -119,12 +119,17 @@ pub fn Network.is_possible(self, junction: Junction, event: Event) -> Bool {
     :acknowledged(neighbor, height) => @signs.get(neighbor) is some(sign)
       and sign.links.get(junction) is some(link)
       and height <= link.heard
-    :closed(_) => true
+    :closed(_) | :hold_ended => true
   }
 }
 
 // Returns why the sign at this junction raised itself, if it did.
-pub fn Network.handle(edit self, junction: Junction, event: Event) -> Reason? {
+pub fn Network.handle(
+  edit self,
+  junction: Junction,
+  event: Event,
+  hold_until: Int? = none,
+) -> Reason? {
   proved require @is_possible(junction, event)
   require @is_possible(junction, event)  // This holds tests to it as well.
 
@@ -180,7 +185,7 @@ pub fn Network.handle(edit self, junction: Junction, event: Event) -> Reason? {
 
   spec before = @signs
   spec held_before = @held
-  reason = @signs[junction].handle(event)
+  reason = @signs[junction].handle(event, hold_until)
   if reason is not none { @held.add(@signs[junction].height) }
 
   spec step = Step { before, held_before, at: junction, event, after: @signs, held: @held }

@@ -1,6 +1,6 @@
 // The rules that each sign follows. A sign has no map and no clock: it knows only its own passages,
 // and what the signs at their far ends have told it.
-import ./heights { Height, Junction, Reason }
+import ./heights { Height, Junction, Raise, Reason }
 
 // What a sign knows about one of its passages.
 pub data Link {
@@ -13,6 +13,10 @@ pub type Event =
   | announced(Height)  // A neighbor tells its height, which says whose it is.
   | acknowledged(neighbor: Junction, Height)
   | closed(neighbor: Junction)
+  | hold_ended
+
+// An arrow that a sign keeps until this tick, even if another neighbor becomes the lowest.
+pub data Hold { arrow: Junction, until: Int }
 
 pub type Display = exit | arrow(Junction) | shelter
 
@@ -21,11 +25,21 @@ pub type Sign {
   pub readonly height: Height,
   pub readonly awaits_echo: Bool = false,
   pub readonly links: Map<Junction, Link>,
+  pub readonly hold: Hold? = none,
 }
   claim every neighbor, link in @links { link.heard.junction == neighbor }
 
   // A sign always has something to show.
   claim @is_exit or @height.is_cut_off or leads_below(@links, @height)
+
+  claim if @hold is some(hold) { not @is_exit and can_point(@links, @height, hold.arrow) }
+
+// Whether a sign at this height may show this arrow. It may not hold one that leads uphill, since
+// that neighbor could point back at it long after messages had settled.
+fn can_point(links: Map<Junction, Link>, height: Height, to: Junction) -> Bool {
+  link = links.get(to) else return false
+  not height.is_cut_off and not link.is_closed and link.heard < height
+}
 
 // Whether a passage that isn't known to be closed leads downhill from this height.
 pub spec fn leads_below(links: Map<Junction, Link>, height: Height) -> Bool {
@@ -45,6 +59,7 @@ pub fn Sign.new(is_exit: Bool, height: Height, neighbors: [Height]) -> Sign {
   }
 
   claim result.is_exit == is_exit and result.height == height and not result.awaits_echo
+  claim result.hold is none
   claim every heard in neighbors { result.links.has(heard.junction) }
   claim every _, link in result.links {
     neighbors.has(link.heard) and link.acknowledged == height and not link.is_closed
@@ -56,7 +71,7 @@ pub fn Sign.new(is_exit: Bool, height: Height, neighbors: [Height]) -> Sign {
   Sign { is_exit, height, links }
 }
 
-// The arrow points down the steepest passage.
+// The arrow points down the steepest passage, unless the sign is holding another.
 pub fn Sign.display(self) -> Display {
   claim (result is :exit) == @is_exit
   claim (result is :shelter) == (not @is_exit and @height.is_cut_off)
@@ -66,8 +81,11 @@ pub fn Sign.display(self) -> Display {
     @links.get(neighbor) is some(link) and not link.is_closed and link.heard < @height
   }
 
-  // No open passage leads lower, as far as it has heard, and a tie goes to the earlier junction.
-  claim if result is :arrow(neighbor) and @links.get(neighbor) is some(chosen) {
+  claim if @hold is some(hold) { result == :arrow(hold.arrow) }
+
+  // Otherwise no open passage leads lower, as far as it has heard, and a tie goes to the earlier
+  // junction.
+  claim if @hold is none and result is :arrow(neighbor) and @links.get(neighbor) is some(chosen) {
     every other, link in @links {
       is_tied = link.heard.is_level_with(chosen.heard) and link.heard.offset == chosen.heard.offset
       link.is_closed
@@ -78,12 +96,14 @@ pub fn Sign.display(self) -> Display {
 
   if @is_exit { return :exit }
   if @height.is_cut_off { return :shelter }
+  if @hold is some(hold) { return :arrow(hold.arrow) }
   lowest = open_heights(@links).min() else panic("a stranded sign has raised itself")
   :arrow(lowest.junction)
 }
 
-// Returns why the sign raised itself, if it did.
-pub fn Sign.handle(edit self, event: Event) -> Reason? {
+// Returns why the sign raised itself, if it did. If it turns to a new arrow, it holds that until
+// `hold_until`, and the caller has to tell it when that hold has ended.
+pub fn Sign.handle(edit self, event: Event, hold_until: Int? = none) -> Reason? {
   // A sign that still has a downhill passage doesn't raise its height.
   claim if @is_exit or leads_below(@links, old @height) { @height == old @height }
   claim if result is none { @height == old @height } else { @height > old @height }
@@ -100,14 +120,30 @@ pub fn Sign.handle(edit self, event: Event) -> Reason? {
 
   claim result is none or result == :start_search or @height.is_cut_off or @has_joined_from_below()
 
+  until = hold_until else return @respond(event)
+  before = @display()
+  reason = @respond(event)
+  if @display() is :arrow(arrow) and before != :arrow(arrow) { @hold = Hold { arrow, until } }
+  reason
+}
+
+// Handles an event, without starting a new hold.
+fn Sign.respond(edit self, event: Event) -> Reason? {
   record(edit @links, event)
   if event is :closed(_) { @awaits_echo = false }
   if @is_exit { return none }
 
-  raise = try heights.next_raise(@height, open_heights(@links), @awaits_echo)
-  @height = raise.height
-  @awaits_echo = raise.reason is :start_search | :pass_search
-  raise.reason
+  raise = heights.next_raise(@height, open_heights(@links), @awaits_echo)
+  if raise is some(Raise { height, reason }) {
+    @height = height
+    @awaits_echo = reason is :start_search | :pass_search
+  }
+
+  if @hold is some(hold) and (event is :hold_ended or not can_point(@links, @height, hold.arrow)) {
+    @hold = none
+  }
+
+  raise?.reason
 }
 
 // Returns whom to answer, and with what. Even a repeated announcement is acknowledged, since the
@@ -137,6 +173,7 @@ fn record(edit links: Map<Junction, Link>, event: Event) {
       link.acknowledged = max(link.acknowledged, height)
     }
     :closed(neighbor) => links[neighbor].is_closed = true
+    :hold_ended => {}
   }
 }
 

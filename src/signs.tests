@@ -56,3 +56,55 @@ test "an exit stays an exit" {
   expect sign.handle(:closed(1)) is none
   expect sign.display() == :exit
 }
+
+// Junction 0 has turned from 1 to 2, and holds that until tick 15. Both 3 and 4 are downhill too.
+fn holding() -> Sign {
+  var sign = Sign(false, surveyed(0, 9), [1, 2, 3, 4].map(at => surveyed(at, at)))
+  _ = sign.handle(:closed(1), hold_until: 15)
+  expect sign.hold == Hold { arrow: 2, until: 15 }
+  sign
+}
+
+test "the arrow that a sign starts with isn't held" {
+  var sign = crossing()
+  _ = sign.handle(:closed(4), hold_until: 15)
+  expect sign.hold is none
+}
+
+test "a sign keeps a new arrow until its hold ends, and then turns and holds again" {
+  var sign = holding()
+  _ = sign.handle(:announced(surveyed(2, 8)), hold_until: 16)
+  _ = sign.handle(:closed(3), hold_until: 17)
+  expect sign.display() == :arrow(2) and sign.hold == Hold { arrow: 2, until: 15 }
+
+  expect sign.handle(:hold_ended, hold_until: 20) is none
+  expect sign.display() == :arrow(4) and sign.hold == Hold { arrow: 4, until: 20 }
+}
+
+test "a sign whose hold ends with no turn is free to turn at once" {
+  var sign = holding()
+  _ = sign.handle(:hold_ended, hold_until: 20)
+  expect sign.display() == :arrow(2) and sign.hold is none
+  _ = sign.handle(:announced(surveyed(2, 8)), hold_until: 21)
+  expect sign.display() == :arrow(3)
+}
+
+test "a hold is cut short if its passage closes or becomes uphill, and a new one starts" {
+  var sign = holding()
+  _ = sign.handle(each(Event.closed(2), Event.announced(searching(2))), hold_until: 17)
+  expect sign.display() == :arrow(3) and sign.hold == Hold { arrow: 3, until: 17 }
+}
+
+test "a hold goes on if the sign at once raises itself above that neighbor" {
+  var sign = holding()
+  for neighbor in [3, 4] { _ = sign.handle(:closed(neighbor), hold_until: 16) }
+  expect sign.handle(:announced(searching(2)), hold_until: 17) == :reflect_search
+  expect sign.hold == Hold { arrow: 2, until: 15 }
+}
+
+test "shelter is never held back" {
+  var sign = holding()
+  for neighbor in [3, 4] { _ = sign.handle(:closed(neighbor), hold_until: 16) }
+  _ = sign.handle(:announced(surveyed(2, none)), hold_until: 17)
+  expect sign.display() == :shelter and sign.hold is none
+}
