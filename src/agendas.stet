@@ -8,11 +8,17 @@ pub type Task =
   | notice_closure(junction: Junction, neighbor: Junction)
   | deliver(from: Junction, to: Junction, Event)
   | repeat(Height, to: Junction)
+  | end_hold(Junction, until: Int)
 
-// Tasks that are due at the same time run in the order that they were scheduled.
+// Tasks that are due at the same time run in the order that they were scheduled, except that holds
+// end after all the others, and in the map's order.
 data Scheduled { time: Int, order: Int, task: Task }
 
-fn is_earlier(a: Scheduled, b: Scheduled) -> Bool { (a.time, a.order) < (b.time, b.order) }
+fn Scheduled.rank(self) -> (Int, Bool, Int) {
+  if @task is :end_hold(junction, _) { (@time, true, junction) } else { (@time, false, @order) }
+}
+
+fn is_earlier(a: Scheduled, b: Scheduled) -> Bool { a.rank() < b.rank() }
 
 pub type Agenda {
   pub readonly now: Int = 0,

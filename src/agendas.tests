@@ -15,3 +15,16 @@ test "tasks come in order of time, and then in the order that they were schedule
 
   expect agenda.next() is none
 }
+
+test "holds end after their tick's other tasks, and in the map's order" {
+  var agenda = Agenda()
+  agenda.schedule(6, :notice_closure(0, 1))
+  agenda.schedule(5, :end_hold(2, 5))
+  agenda.schedule(5, :end_hold(1, 5))
+  agenda.schedule(5, :notice_closure(3, 4))
+
+  expect agenda.next() == :notice_closure(3, 4)
+  expect agenda.next() == :end_hold(1, 5)
+  expect agenda.next() == :end_hold(2, 5)
+  expect agenda.next() == :notice_closure(0, 1)
+}

@@ -59,6 +59,10 @@ pub spec fn Network.knows_closed(self, junction: Junction, neighbor: Junction) -
   junction < @signs.size and @signs[junction].knows_closed(neighbor)
 }
 
+pub spec fn Network.holds_until(self, junction: Junction, time: Int) -> Bool {
+  junction < @signs.size and @signs[junction].hold is some(hold) and hold.until == time
+}
+
 // Whether this is a sign's present height, and this neighbor has yet to acknowledge it.
 pub spec fn Network.is_owed(self, height: Height, to: Junction) -> Bool {
   @signs.get(height.junction) is some(sign)

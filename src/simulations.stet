@@ -7,7 +7,7 @@ import ./heights { Height, Junction, Reason }
 import ./mines { Mine, Passage }
 import ./networks { Network }
 import ./signs { Display, Event }
-import ./studies { Closure, Study }
+import ./studies { Closure, Study, Ticks }
 import ./walks { Outcome }
 
 // How a sign responded to one event.
@@ -28,6 +28,7 @@ pub type Simulation {
   pub readonly closed: Set<Passage> = Set(),
   pub readonly cables: Cables,
   agenda: Agenda = Agenda(),
+  hold: Ticks,
   pub readonly study: ProofOnly<Study>,
 }
   claim @network.covers(@study.mine)
@@ -89,6 +90,7 @@ pub fn Simulation.new(study: Study, seed: Int) -> Simulation {
   var simulation = Simulation {
     network: Network(study.mine),
     cables: Cables(study.faults, seed),
+    hold: study.hold,
     study: proof_only(study),
   }
 
@@ -210,6 +212,11 @@ fn Simulation.perform(edit self, task: Task) -> Change? {
 
       none
     }
+    :end_hold(junction, until) => {
+      // This hold may have been cut short. Any newer one has an end of its own.
+      if @network.signs[junction].hold?.until != until { return none }
+      :reaction(try @react(junction, :hold_ended))
+    }
   }
 }
 
@@ -240,9 +247,14 @@ fn Simulation.react(edit self, junction: Junction, event: Event) -> Reaction? {
   claim if event is :closed(neighbor) { @network.knows_closed(junction, neighbor) }
   claim tells_all(result, old @network, @network)
 
+  hold_until: Int? = if @hold > 0 { @agenda.now + @hold } else { none }
   before = @network.signs[junction].display()
-  reason = @network.handle(junction, event)
+  reason = @network.handle(junction, event, hold_until)
   after = @network.signs[junction].display()
+  if after != before and @network.signs[junction].hold is some(hold) {
+    @agenda.schedule(hold.until, :end_hold(junction, hold.until))
+  }
+
   if @network.signs[junction].reply(event) is some((to, reply)) { @send(junction, to, reply) }
   if reason is not none { @announce_to_all(junction) }
 

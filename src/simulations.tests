@@ -14,6 +14,14 @@ fn Run.raises(self) -> List<(Junction, Reason)> {
   })
 }
 
+fn Run.turns(self, junction: Junction) -> List<(Int, Display)> {
+  @entries.filter_map(entry => {
+    :reaction(reaction) = entry.change else return none
+    if reaction.junction != junction or reaction.after == reaction.before { return none }
+    (entry.time, reaction.after)
+  })
+}
+
 // Whether a passage that stays open has a cable that stops working for good.
 fn has_dead_cable(study: Study) -> Bool {
   study.faults.loss == 100 or study.faults.outages.any((passage, outages) => {
@@ -181,4 +189,29 @@ test "a repeat that falls due after its cable is cut isn't sent, or counted" {
   var simulation = Simulation(study, 1)
   while simulation.advance() is not none {}
   expect simulation.cables.traffic == Traffic { sent: 1, lost: 1 }
+}
+
+// Once its way to 0 closes, junction 1 turns to 2, and learns two ticks later that 5 is lower.
+const fork = "passage 0 1 2 3 4\npassage 1 5 6 7\npassage 4 8 7\nexit 0 7\nclose 0 1 at 10\n"
+
+test "a hold ends just on time, however long it is" (hold: Ticks) {
+  expect run(study_of("{fork}hold {hold}")).turns(1)
+    == [(10, :arrow(2)), (max(10 + hold, 12), :arrow(5))]
+}
+
+test "a sign turns from a held passage as soon as it sees it closed" {
+  held = run(study_of("{fork}hold 100\nclose 1 2 at 20 noticed after 3 0"))
+  expect held.turns(1) == [(10, :arrow(2)), (23, :arrow(5))]
+}
+
+test "a sign doesn't hold its arrow into a dead end that points back at it" {
+  held = run(study_of("passage 0 1 2 3\npassage 1 4 0\nexit 0\nclose 0 1 at 1\nhold 1000"))
+  expect held.turns(2) == [(2, :arrow(3)), (4, :arrow(1))]
+}
+
+test "the end of a hold that was cut short doesn't end the next one" {
+  // Junction 1 turns to 2, and to 3 when that closes. Then 3 passes on a search, and 7 is lower.
+  map = "passage 0 1 2 0\npassage 1 3 4 5 6 0\npassage 1 7 8 0\nexit 0\n"
+  held = run(study_of("{map}close 0 1 at 1\nclose 1 2 at 2\nhold 10"))
+  expect held.turns(1) == [(1, :arrow(2)), (2, :arrow(3)), (12, :arrow(7))]
 }

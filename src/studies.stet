@@ -28,6 +28,7 @@ pub data Study {
   miners: Map<Text, Start> = Map(),
   usual_walking_time: WalkingTime = 1,
   own_walking_times: Map<Passage, WalkingTime> = Map(),
+  hold: Ticks = 0,  // how long a sign keeps a new arrow
 }
 
 pub fn Study.walking_time(self, passage: Passage) -> WalkingTime {
@@ -74,6 +75,7 @@ table Statement | usage: Str {
   jam           | "jam A B from TIME [until TIME]"
   miner         | "miner NAME at A [from TIME]"
   walk          | "walk [A B] TICKS"
+  hold          | "hold TICKS"
 }
 
 // Adds a file's lines to the study, so that a later file can build on an earlier one's map.
@@ -107,6 +109,7 @@ fn Study.add_line(edit self, line: [u8]) {
     (:miner, [name, "at", place, "from", time]) => @add_miner(name, place, ticks(time))
     (:walk, [time]) => @usual_walking_time = number(time, 1, max_ticks)
     (:walk, [a, b, time]) => @own_walking_times[@passage(a, b)] = number(time, 1, max_ticks)
+    (:hold, [time]) => @hold = ticks(time)
     else => fail mistake("expected: {statement.usage}")
   }
 }

@@ -26,7 +26,7 @@ test "comments, blank lines, tabs, CR LF and a byte-order mark are ignored" {
 
 test "each mistake is explained" {
   expect refusal("tunnel a b")
-    == "a line starts with one of passage, exit, close, lose, duplicate, delay, jam, miner, walk, and not with tunnel"
+    == "a line starts with one of passage, exit, close, lose, duplicate, delay, jam, miner, walk, hold, and not with tunnel"
   expect refusal("passage a") == "expected: passage A B [C ...]"
   expect refusal("passage d d") == "a passage can't lead from d to itself"
   expect refusal("passage b a").starts_with("b and a are already joined")
@@ -133,6 +133,18 @@ test "a miner or a walking time that makes no sense is refused" {
     == "expected a whole number from 1 to 1000000000, and not {time}"
 }
 
+test "nothing is held by default, and a later hold replaces an earlier one" {
+  expect study_of("passage a b").hold == 0
+  time = each(0, 1, 1_000_000_000)
+  expect study_of("hold 5\npassage a b\nhold {time}").hold == time
+}
+
+test "anything else after hold is refused" {
+  expect refusal(each("hold", "hold 5 ticks", "hold a 5")) == "expected: hold TICKS"
+  time = each("-1", "1000000001", "1.5", "5%", "forever")
+  expect refusal("hold {time}") == "expected a whole number from 0 to 1000000000, and not {time}"
+}
+
 const every_statement = """
   passage a b c # map
   exit a
@@ -144,6 +156,7 @@ const every_statement = """
   miner m at c from 3
   walk 2
   walk b c 4
+  hold 5
   """
 
 test "a damaged study is read or refused, without a panic" (position: u16, new_byte: u8?) {

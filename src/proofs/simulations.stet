@@ -6,7 +6,7 @@ spec fn is_genuine(task: Task, study: Study, closed: Set<Passage>, network: Netw
     :close(closure) => study.closes(closure.passage())
     :notice_closure(near, far) => closed.has(Passage(near, far))
     :deliver(from, to, message) => network.could_send(from, to, message)
-    :repeat(_, _) => true
+    :repeat(_, _) | :end_hold(_, _) => true
   }
 }
 
@@ -21,6 +21,7 @@ spec fn is_needed(task: Task, study: Study, closed: Set<Passage>, network: Netwo
     :repeat(height, to) => network.is_owed(height, to)
       and not closed.has(Passage(height.junction, to))
       and not study.faults.kills(Passage(height.junction, to))
+    :end_hold(junction, until) => network.holds_until(junction, until)
   }
 }
 
