@@ -873,3 +873,435 @@ test "miners add the models' lines to the report, and change nothing else" (seed
     }
   })
 }
+
+test "a hold adds no line if no sign would have turned during it" with scenarios {
+  study = """
+    passage shaft station west crusher east shaft
+    passage station store
+    exit shaft
+    close shaft station at 10
+    hold 5
+
+    """
+  expected = """
+    Signs at the start
+      shaft    EXIT
+      station  -> shaft    1 passage to shaft
+      west     -> station  2 passages to shaft
+      crusher  -> east     2 passages to shaft
+      east     -> shaft    1 passage to shaft
+      store    -> station  2 passages to shaft
+
+    Timeline
+        10  CLOSED: shaft - station
+        10  shaft    EXIT        sees the way to station closed
+        10  station  -> west     sees the way to shaft closed, starts a search, turns from shaft
+        11  west     -> crusher  passes the search on, turns from station
+        11  store    -> station  reflects the search
+
+    Signs at the end
+      shaft    EXIT
+      station  -> west     4 passages to shaft
+      west     -> crusher  3 passages to shaft
+      crusher  -> east     2 passages to shaft
+      east     -> shaft    1 passage to shaft
+      store    -> station  5 passages to shaft
+
+    Directed to shelter
+      nobody
+
+    Messages: 10 sent, 0 lost, 0 duplicated.
+    The last change was at tick 11.
+    Every junction with a way out is led to an exit, and every other one to shelter.
+
+    """
+  with_tool(() => {
+    expect run_command("", input: study) == CommandResult { stdout: expected }
+  })
+}
+
+test "a hold ends before miners act, and one who leaves sooner goes the long way" with scenarios {
+  study = """
+    passage shaft fork long1 long2 long3 ramp vent
+    passage fork drift incline vent
+    exit shaft vent
+    close shaft fork at 10
+    hold 5
+    walk 10
+    miner early at fork from 14
+    miner late at fork from 15
+
+    """
+  expected = """
+    Signs at the start
+      shaft    EXIT
+      fork     -> shaft  1 passage to shaft
+      long1    -> fork   2 passages to shaft
+      long2    -> long1  3 passages to shaft
+      long3    -> ramp   2 passages to vent
+      ramp     -> vent   1 passage to vent
+      vent     EXIT
+      drift    -> fork   2 passages to shaft
+      incline  -> vent   1 passage to vent
+
+    Timeline
+        10  CLOSED: shaft - fork
+        10  shaft    EXIT        sees the way to fork closed
+        10  fork     -> long1    sees the way to shaft closed, starts a search, turns from shaft
+        11  long1    -> long2    passes the search on, turns from fork
+        11  drift    -> incline  turns from fork
+        12  long2    -> long3    turns from long1
+        14  MINER early: leaves fork for long1
+        15  fork     -> drift    turns from long1
+        15  MINER late: leaves fork for drift
+        24  MINER early: leaves long1 for long2
+        25  MINER late: leaves drift for incline
+        34  MINER early: leaves long2 for long3
+        35  MINER late: leaves incline for vent
+        44  MINER early: leaves long3 for ramp
+        45  MINER late: out by vent
+        54  MINER early: leaves ramp for vent
+        64  MINER early: out by vent
+
+    Signs at the end
+      shaft    EXIT
+      fork     -> drift    3 passages to vent
+      long1    -> long2    4 passages to vent
+      long2    -> long3    3 passages to vent
+      long3    -> ramp     2 passages to vent
+      ramp     -> vent     1 passage to vent
+      vent     EXIT
+      drift    -> incline  2 passages to vent
+      incline  -> vent     1 passage to vent
+
+    Directed to shelter
+      nobody
+
+    Miners
+      early: out by vent at 64 (could have been out at 44)
+      late: out by vent at 45
+      2 of 2 out, the last at 64.
+
+    Messages: 8 sent, 0 lost, 0 duplicated.
+    The last change was at tick 15.
+    Every junction with a way out is led to an exit, and every other one to shelter.
+
+    """
+  with_tool(() => {
+    expect run_command("--steps", input: study) == CommandResult { stdout: expected }
+  })
+}
+
+test "a sign that's holding still raises itself, and its hold ends after that tick's messages"
+    with scenarios {
+  study = """
+    passage shaft station east shaft
+    passage station panel room1
+    passage panel room2
+    exit shaft
+    close shaft station at 10
+    close panel room2 at 11
+    hold 3
+
+    """
+  expected = """
+    Signs at the start
+      shaft    EXIT
+      station  -> shaft    1 passage to shaft
+      east     -> shaft    1 passage to shaft
+      panel    -> station  2 passages to shaft
+      room1    -> panel    3 passages to shaft
+      room2    -> panel    3 passages to shaft
+
+    Timeline
+        10  CLOSED: shaft - station
+        10  shaft    EXIT        sees the way to station closed
+        10  station  -> east     sees the way to shaft closed, starts a search [round 1 from station, outward, 0], turns from shaft
+        11  CLOSED: panel - room2
+        11  panel    -> room1    passes the search on [round 1 from station, outward, -1], turns from station
+        11  panel    -> room1    sees the way to room2 closed
+        11  room2    SHELTER     sees the way to panel closed, has no passage left [cut off], turns from panel
+        12  room1    -> panel    reflects the search [round 1 from station, reflected, 0]
+        13  panel    -> room1    starts a search [round 2 from panel, outward, 0]
+        14  room1    -> panel    reflects the search [round 2 from panel, reflected, 0]
+        14  panel    -> station  turns from room1
+
+    Signs at the end
+      shaft    EXIT
+      station  -> east     2 passages to shaft
+      east     -> shaft    1 passage to shaft
+      panel    -> station  3 passages to shaft
+      room1    -> panel    4 passages to shaft
+      room2    SHELTER
+
+    Directed to shelter
+      room2
+
+    Messages: 17 sent, 1 lost, 0 duplicated.
+    The last change was at tick 14.
+    Every junction with a way out is led to an exit, and every other one to shelter.
+
+    """
+  with_tool(() => {
+    expect run_command("--heights", input: study) == CommandResult { stdout: expected }
+  })
+}
+
+test "SHELTER isn't held back" with scenarios {
+  study = """
+    passage shaft station panel room1
+    passage panel room2
+    exit shaft
+    close shaft station at 10
+    close panel room2 at 12
+    hold 5
+
+    """
+  expected = """
+    Signs at the start
+      shaft    EXIT
+      station  -> shaft    1 passage to shaft
+      panel    -> station  2 passages to shaft
+      room1    -> panel    3 passages to shaft
+      room2    -> panel    3 passages to shaft
+
+    Timeline
+        10  CLOSED: shaft - station
+        10  shaft    EXIT        sees the way to station closed
+        10  station  -> panel    sees the way to shaft closed, starts a search, turns from shaft
+        11  panel    -> room1    passes the search on, turns from station
+        12  CLOSED: panel - room2
+        12  room1    -> panel    reflects the search
+        12  panel    -> room1    sees the way to room2 closed
+        12  room2    SHELTER     sees the way to panel closed, has no passage left, turns from panel
+        13  panel    -> room1    starts a search
+        14  station  -> panel    reflects the search
+        14  room1    -> panel    reflects the search
+        15  panel    SHELTER     gets its search back from every direction, turns from room1
+        16  station  SHELTER     hears of the cutoff, turns from panel
+        16  room1    SHELTER     hears of the cutoff, turns from panel
+
+    Signs at the end
+      shaft    EXIT
+      station  SHELTER
+      panel    SHELTER
+      room1    SHELTER
+      room2    SHELTER
+
+    Directed to shelter
+      station, panel, room1
+      room2
+
+    Messages: 25 sent, 1 lost, 0 duplicated.
+    The last change was at tick 16.
+    Every junction with a way out is led to an exit, and every other one to shelter.
+
+    """
+  with_tool(() => {
+    expect run_command("", input: study) == CommandResult { stdout: expected }
+  })
+}
+
+test "a turn as a hold ends starts a new hold, and a hold with no turn leaves the sign free"
+    with scenarios {
+  study = """
+    passage shaft fork a1 a2 a3 a4 vent
+    passage fork b1 b2 vent
+    passage fork c1 c2 vent
+    passage b1 side1 side2 side3 vent
+    exit shaft vent
+    close shaft fork at 10
+    close b1 b2 at 17
+    hold 5
+
+    """
+  expected = """
+    Signs at the start
+      shaft  EXIT
+      fork   -> shaft  1 passage to shaft
+      a1     -> fork   2 passages to shaft
+      a2     -> a1     3 passages to shaft
+      a3     -> a4     2 passages to vent
+      a4     -> vent   1 passage to vent
+      vent   EXIT
+      b1     -> fork   2 passages to shaft
+      b2     -> vent   1 passage to vent
+      c1     -> fork   2 passages to shaft
+      c2     -> vent   1 passage to vent
+      side1  -> b1     3 passages to shaft
+      side2  -> side3  2 passages to vent
+      side3  -> vent   1 passage to vent
+
+    Timeline
+        10  CLOSED: shaft - fork
+        10  shaft    EXIT        sees the way to fork closed
+        10  fork     -> a1       sees the way to shaft closed, starts a search, turns from shaft
+        11  a1       -> a2       passes the search on, turns from fork
+        11  b1       -> b2       turns from fork
+        11  c1       -> c2       turns from fork
+        12  a2       -> a3       turns from a1
+        15  fork     -> b1       turns from a1
+        17  CLOSED: b1 - b2
+        17  b1       -> side1    sees the way to b2 closed, passes the search on, turns from b2
+        17  b2       -> vent     sees the way to b1 closed
+        18  side1    -> side2    turns from b1
+        20  fork     -> c1       turns from b1
+
+    Signs at the end
+      shaft  EXIT
+      fork   -> c1     3 passages to vent
+      a1     -> a2     4 passages to vent
+      a2     -> a3     3 passages to vent
+      a3     -> a4     2 passages to vent
+      a4     -> vent   1 passage to vent
+      vent   EXIT
+      b1     -> side1  4 passages to vent
+      b2     -> vent   1 passage to vent
+      c1     -> c2     2 passages to vent
+      c2     -> vent   1 passage to vent
+      side1  -> side2  3 passages to vent
+      side2  -> side3  2 passages to vent
+      side3  -> vent   1 passage to vent
+
+    Directed to shelter
+      nobody
+
+    Messages: 14 sent, 0 lost, 0 duplicated.
+    The last change was at tick 20.
+    Every junction with a way out is led to an exit, and every other one to shelter.
+
+    """
+  with_tool(() => {
+    expect run_command("", input: study) == CommandResult { stdout: expected }
+  })
+}
+
+test "holds that end in the same tick go in the map's order" with scenarios {
+  study = """
+    passage shaft west w1 w2 w3 ramp vent
+    passage shaft east e1 e2 w3
+    passage west drift incline vent
+    passage east drift
+    exit shaft vent
+    close shaft east at 10
+    close shaft west at 10
+    hold 4
+
+    """
+  expected = """
+    Signs at the start
+      shaft    EXIT
+      west     -> shaft  1 passage to shaft
+      w1       -> west   2 passages to shaft
+      w2       -> w1     3 passages to shaft
+      w3       -> ramp   2 passages to vent
+      ramp     -> vent   1 passage to vent
+      vent     EXIT
+      east     -> shaft  1 passage to shaft
+      e1       -> east   2 passages to shaft
+      e2       -> w3     3 passages to vent
+      drift    -> west   2 passages to shaft
+      incline  -> vent   1 passage to vent
+
+    Timeline
+        10  CLOSED: shaft - east
+        10  CLOSED: shaft - west
+        10  shaft    EXIT        sees the way to east closed
+        10  east     -> e1       sees the way to shaft closed, starts a search, turns from shaft
+        10  shaft    EXIT        sees the way to west closed
+        10  west     -> w1       sees the way to shaft closed, starts a search, turns from shaft
+        11  e1       -> e2       passes the search on, turns from east
+        11  w1       -> w2       passes the search on, turns from west
+        11  drift    -> incline  turns from west
+        12  w2       -> w3       turns from w1
+        14  west     -> drift    turns from w1
+        14  east     -> drift    turns from e1
+
+    Signs at the end
+      shaft    EXIT
+      west     -> drift    3 passages to vent
+      w1       -> w2       4 passages to vent
+      w2       -> w3       3 passages to vent
+      w3       -> ramp     2 passages to vent
+      ramp     -> vent     1 passage to vent
+      vent     EXIT
+      east     -> drift    3 passages to vent
+      e1       -> e2       4 passages to vent
+      e2       -> w3       3 passages to vent
+      drift    -> incline  2 passages to vent
+      incline  -> vent     1 passage to vent
+
+    Directed to shelter
+      nobody
+
+    Messages: 16 sent, 0 lost, 0 duplicated.
+    The last change was at tick 14.
+    Every junction with a way out is led to an exit, and every other one to shelter.
+
+    """
+  with_tool(() => {
+    expect run_command("", input: study) == CommandResult { stdout: expected }
+  })
+}
+
+test "a later hold replaces an earlier one, and a turn as it ends counts as the last change"
+    with scenarios {
+  mine = """
+    passage shaft fork long1 long2 long3 ramp vent
+    passage fork drift incline vent
+    exit shaft vent
+    close shaft fork at 10
+    hold 5
+
+    """
+  study = """
+    hold 0
+    hold 1000000000
+    miner driller at fork from 500
+
+    """
+  expected = """
+    Signs at the end
+      shaft    EXIT
+      fork     -> drift    3 passages to vent
+      long1    -> long2    4 passages to vent
+      long2    -> long3    3 passages to vent
+      long3    -> ramp     2 passages to vent
+      ramp     -> vent     1 passage to vent
+      vent     EXIT
+      drift    -> incline  2 passages to vent
+      incline  -> vent     1 passage to vent
+
+    Directed to shelter
+      nobody
+
+    Miners
+      driller: out by vent at 505 (could have been out at 503)
+      1 of 1 out, the last at 505.
+
+    Messages: 8 sent, 0 lost, 0 duplicated.
+    The last change was at tick 1000000010.
+    Every junction with a way out is led to an exit, and every other one to shelter.
+
+    """
+  with_tool(() => {
+    scenarios.write_file("mine.txt", mine)
+    expect run_command("mine.txt - --summary", input: study) == CommandResult { stdout: expected }
+  })
+}
+
+test "a hold of more than a billion ticks is refused" with scenarios {
+  study = """
+    passage shaft fork long1 long2 long3 ramp vent
+    passage fork drift incline vent
+    exit shaft vent
+    close shaft fork at 10
+    hold 1000000001
+
+    """
+  with_tool(() => {
+    expect run_command("", input: study) == refused(
+      "standard input, line 5: expected a whole number from 0 to 1000000000, and not 1000000001"
+    )
+  })
+}
