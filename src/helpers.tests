@@ -3,7 +3,7 @@ import ./cables { Delay, Faults }
 import ./heights { Junction }
 import ./mines { Mine, Passage }
 import ./outages { Outage }
-import ./studies { Closure, End, Start, Study }
+import ./studies { Closure, End, Start, Study, Ticks }
 
 // Builds a mine whose junctions are named by their numbers, and whose first few are its exits.
 // Generated passages may repeat, or lead back to their own junction, and those are left out.
@@ -27,6 +27,7 @@ pub fn study_of(text: Str) -> Study {
 }
 
 // A winding tree of drifts with some crosscuts, whose closures overlap with one another's searches.
+// In half of these studies, the signs hold their arrows.
 pub fn random_study(edit rng: random.Rng) -> Study {
   size = rng.between(2, 24)
   var passages = List<(Junction, Junction)>()
@@ -43,8 +44,12 @@ pub fn random_study(edit rng: random.Rng) -> Study {
     }
   }
 
+  if rng.below(2) == 0 { study.hold = random_hold(edit rng) }
   study
 }
+
+// Most of these end while messages are still on their way, and some long afterward.
+pub fn random_hold(edit rng: random.Rng) -> Ticks { rng.between(1, 1 << rng.below(8)) }
 
 pub fn random_faults(edit rng: random.Rng, mine: Mine) -> Faults {
   delay = Delay { shortest: 1, longest: rng.between(1, 10) }

@@ -1,7 +1,7 @@
 // These tests run the real main on a simulated machine.
 import random
 import server/scenarios { CommandResult, run_command }
-import ./helpers { names, random_evacuation, random_study_with_dead_cables, study_of }
+import ./helpers { names, random_evacuation, random_hold, random_study_with_dead_cables, study_of }
 import ./models
 
 const map = "passage out a b c\npassage a d out\nexit out\n"
@@ -282,7 +282,7 @@ fn text_of(study: Study) -> Text {
     text.add("walk {passage.high} {passage.low} {time}\n")
   }
 
-  text + "walk {study.usual_walking_time}\n"
+  text + "walk {study.usual_walking_time}\nhold {study.hold}\n"
 }
 
 test "the summary and the exit code agree with a model, when cables are dead" (seed: u32)
@@ -854,7 +854,13 @@ test "miners add the models' lines to the report, and change nothing else" (seed
     with scenarios {
   var rng = random.new(seed)
   study = random_evacuation(edit rng)
-  deserted = Study { mine: study.mine, closures: study.closures, faults: study.faults }
+  deserted = Study {
+    mine: study.mine,
+    closures: study.closures,
+    faults: study.faults,
+    hold: study.hold,
+  }
+
   (steps, section) = modeled_evacuation(study, seed)
   with_tool(() => {
     for options in ["--heights", "--steps", "--steps --summary"] {
@@ -1303,5 +1309,37 @@ test "a hold of more than a billion ticks is refused" with scenarios {
     expect run_command("", input: study) == refused(
       "standard input, line 5: expected a whole number from 0 to 1000000000, and not 1000000001"
     )
+  })
+}
+
+// All of a report that a hold mustn't change: every line but the miners', the turns and the last
+// change, with the timeline's arrows left out.
+fn without_turns(report: Str) -> List<Text> {
+  var sections = report.split_text("\n\n").filter(part => not part.starts_with("Miners"))
+  timeline = sections.remove(1).lines().filter_map(line => {
+    var words = line.cut_text("turns from").0.trim().trim_suffix(",").words().list()
+    if words.get(1) == "MINER" { return none }
+    if words.get(2) == "->" {
+      if words.size == 4 { return none }
+      words.remove(3)
+    }
+
+    words.join(" ")
+  })
+
+  rest = sections.join("\n").lines().map(line => "{line}")
+  timeline + rest.filter(line => not line.starts_with("The last change"))
+}
+
+test "a hold changes no height, message, final sign or exit code" (seed: u32) with scenarios {
+  var rng = random.new(seed)
+  study = text_of(random_evacuation(edit rng))
+  with_tool(() => {
+    plain = run_command("--heights --seed {seed}", input: "{study}hold 0")
+    for hold in [random_hold(edit rng), 1_000_000_000] {
+      held = run_command("--heights --seed {seed}", input: "{study}hold {hold}")
+      expect held.exit_code == plain.exit_code
+      expect without_turns(held.stdout) == without_turns(plain.stdout)
+    }
   })
 }
