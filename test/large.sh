@@ -19,6 +19,11 @@ awk 'BEGIN {
 "$PROGRAM" --summary mine > out
 test "$(grep -c ' to south' out)" -eq 10000
 
+# The longest hold takes no longer to run, and changes nothing here but the tick of the last change.
+echo 'hold 1000000000' | timeout 60 "$PROGRAM" --summary mine - > held
+grep -q '^The last change was at tick 1000[0-9]\{6\}\.$' held
+test "$(grep -v '^The last change' held)" = "$(grep -v '^The last change' out)"
+
 echo 'close south 99/99 at 500' | "$PROGRAM" --summary mine - > out
 test "$(grep -c SHELTER out)" -eq 10000
 

@@ -18,6 +18,10 @@ awk 'BEGIN {
 timeout 60 "$PROGRAM" grid > out
 grep -q '^  1000 of 1000 out, the last at ' out
 
+# They all still get out if the signs hold their arrows for a billion ticks.
+echo 'hold 1000000000' | timeout 60 "$PROGRAM" grid - > out
+grep -q '^  1000 of 1000 out, the last at ' out
+
 # With both shafts lost, they wait a billion ticks for a sign to notice, and then all shelter.
 echo 'close south 99/99 at 500 noticed after 0 1000000000' | timeout 60 "$PROGRAM" grid - > out
 test "$(grep -c 'MINER .*: waits at 99/99' out)" -eq 1000
