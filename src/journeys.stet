@@ -4,6 +4,7 @@ part proofs/journeys
 import ./heights { Junction }
 import ./miners { Step, next_step, read_sign }
 import ./mines
+import ./networks
 import ./recordings { Recording }
 import ./stretches { Stretches, walks_freely }
 import ./studies { Start }

@@ -87,7 +87,7 @@ pub fn Network.new(mine: Mine) -> Network {
   // The signs have exactly the map's exits and passages, all of them open.
   claim result.covers(mine) and is_acknowledged(result)
   claim every sign in result.signs {
-    every _, link in sign.links { not link.is_closed }
+    sign.hold is none and every _, link in sign.links { not link.is_closed }
   }
 
   distances = mine.distances(Set())
@@ -147,6 +147,7 @@ pub fn Network.handle(
     }
   }
 
+  claim signs.follows_hold((old @signs)[junction], event, hold_until, @signs[junction])
   claim (result is none) == (@signs[junction].height == (old @signs)[junction].height)
   claim identical(@history, (old @history).after(event, result, @signs[junction].height))
   claim every mine: Mine {

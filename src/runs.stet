@@ -4,9 +4,11 @@
 part of simulations
 
 // Each of the study's closures has happened, and has been seen at both ends. Each height has been
-// acknowledged through every open passage, unless the study kills that passage's cable.
+// acknowledged through every open passage, unless the study kills that passage's cable. No
+// sign is still holding its arrow.
 pub spec fn Simulation.is_played_out(self) -> Bool {
   (every _, closure in @study.closures { @closed.has(closure.passage()) })
+    and (every sign in @network.signs { sign.hold is none })
     and every junction, sign in @network.signs {
       every neighbor, link in sign.links {
         link.is_closed == @closed.has(Passage(junction, neighbor))

@@ -119,6 +119,7 @@ pub fn Sign.handle(edit self, event: Event, hold_until: Int? = none) -> Reason? 
   }
 
   claim result is none or result == :start_search or @height.is_cut_off or @has_joined_from_below()
+  claim follows_hold(old self, event, hold_until, self)
 
   until = hold_until else return @respond(event)
   before = @display()
@@ -281,6 +282,24 @@ pub spec fn Sign.has_joined_from_below(self) -> Bool {
     and every _, link in @links {
       link.is_closed or not link.heard.is_level_with(@height) or link.heard > @height
     }
+}
+
+// Whether a sign keeps, ends and starts its holds as it should, on handling an event.
+pub spec fn follows_hold(before: Sign, event: Event, hold_until: Int?, after: Sign) -> Bool {
+  if before.hold is some(hold)
+      and event is not :hold_ended
+      and not after.height.is_cut_off
+      and after.links.get(hold.arrow) is some(link)
+      and not link.is_closed
+      and link.heard < after.height {
+    after.hold == hold
+  } else if hold_until is some(until)
+      and after.display() is :arrow(arrow)
+      and before.display() != :arrow(arrow) {
+    after.hold is some(hold) and hold.arrow == arrow and hold.until == until
+  } else {
+    after.hold is none
+  }
 }
 
 // All that the proofs about shelter and arrows need to know of how a sign handles an event.

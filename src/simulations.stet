@@ -31,7 +31,7 @@ pub type Simulation {
   hold: Ticks,
   pub readonly study: ProofOnly<Study>,
 }
-  claim @network.covers(@study.mine)
+  claim @network.covers(@study.mine) and @hold == @study.hold
 
   // Only the study's passages close, and their cables go with them.
   claim every passage in @closed {
@@ -61,6 +61,9 @@ pub type Simulation {
   claim @cables.faults.loss == @study.faults.loss
     and @cables.faults.duplication == @study.faults.duplication
     and @cables.faults.delay == @study.faults.delay
+
+  // With no hold, no sign ever holds its arrow.
+  claim @study.hold > 0 or every sign in @network.signs { sign.hold is none }
 
   // No sign sees a closure that hasn't happened.
   claim every near: Junction {
@@ -192,6 +195,13 @@ fn Simulation.perform(edit self, task: Task) -> Change? {
     }
   }
 
+  // The end of a hold raises no sign and sends no message. One that was cut short does nothing.
+  claim if task is :end_hold(junction, until) {
+    identical(@cables, old @cables)
+      and (every at, sign in @network.signs { sign.height == (old @network).signs[at].height })
+      and ((old @network).holds_until(junction, until) or identical(@network, old @network))
+  }
+
   match task {
     :close(closure) => {
       @close(closure)
@@ -246,6 +256,14 @@ fn Simulation.react(edit self, junction: Junction, event: Event) -> Reaction? {
   proved require if event is :closed(neighbor) { @closed.has(Passage(junction, neighbor)) }
   claim if event is :closed(neighbor) { @network.knows_closed(junction, neighbor) }
   claim tells_all(result, old @network, @network)
+
+  // A new arrow is held for just as long as the study says.
+  claim signs.follows_hold(
+    (old @network).signs[junction],
+    event,
+    if @study.hold == 0 { none } else { @agenda.now + @study.hold },
+    @network.signs[junction],
+  )
 
   hold_until: Int? = if @hold > 0 { @agenda.now + @hold } else { none }
   before = @network.signs[junction].display()

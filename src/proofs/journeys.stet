@@ -32,4 +32,12 @@ proof fn settled_steps_descend(recording: Recording, step: Step) {
     is_below(recording, to, step.junction)
       and not recording.study.closures.has(mines.Passage(step.junction, to))
   }
+
+  if recording.is_settled()
+      and step.time >= recording.last_change
+      and miners.obeys_sign(recording, step)
+      and step.action is :leave(to) {
+    prove recording.ended.network.signs[step.junction].display() == :arrow(to)
+    prove networks.is_open(recording.ended.network, step.junction, to)
+  }
 }

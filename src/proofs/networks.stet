@@ -5,6 +5,7 @@ spec fn is_installed(sign: Sign, place: Place, junction: Int, surveyed: [Height]
   sign.is_exit == place.is_exit
     and surveyed.get(junction) == sign.height
     and not sign.awaits_echo
+    and sign.hold is none
     and (every neighbor in place.neighbors { sign.links.has(neighbor) })
     and every neighbor, link in sign.links {
       place.neighbors.has(neighbor)

@@ -49,6 +49,12 @@ proof fn ends_played_out(simulation: Simulation) {
     prove not simulation.overlooks(:close(closure))
   }
 
+  prove every junction, sign in simulation.network.signs { sign.hold is none } by {
+    if sign.hold is some(hold) {
+      prove not simulation.overlooks(:end_hold(junction, hold.until))
+    }
+  }
+
   prove every junction, sign in simulation.network.signs {
     every neighbor, link in sign.links {
       link.is_closed == simulation.closed.has(Passage(junction, neighbor))
