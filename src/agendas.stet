@@ -11,19 +11,16 @@ pub type Task =
   | end_hold(Junction, until: Int)
 
 // Tasks that are due at the same time run in the order that they were scheduled, except that holds
-// end after all the others, and in the map's order.
+// end after all the others, and in the map's order. So a hold's order is its junction, and every
+// other task's is negative.
 data Scheduled { time: Int, order: Int, task: Task }
 
-fn Scheduled.rank(self) -> (Int, Bool, Int) {
-  if @task is :end_hold(junction, _) { (@time, true, junction) } else { (@time, false, @order) }
-}
-
-fn is_earlier(a: Scheduled, b: Scheduled) -> Bool { a.rank() < b.rank() }
+fn is_earlier(a: Scheduled, b: Scheduled) -> Bool { (a.time, a.order) < (b.time, b.order) }
 
 pub type Agenda {
   pub readonly now: Int = 0,
   waiting: Heap<Scheduled> = Heap(),
-  scheduled_count: Int = 0,
+  next_order: Int = Int.min_value(),
 }
   claim is_heap(@waiting.items(), is_earlier)
   claim every scheduled in @waiting.items() { scheduled.time >= @now }
@@ -62,8 +59,9 @@ pub fn Agenda.schedule(edit self, time: Int, task: Task) {
     }
   }
 
-  @waiting.push(Scheduled { time, order: @scheduled_count, task }, is_earlier)
-  @scheduled_count += 1
+  order: Int = if task is :end_hold(junction, _) { junction } else { @next_order }
+  @waiting.push(Scheduled { time, order, task }, is_earlier)
+  @next_order += 1
 }
 
 // Removes the earliest task, and moves the clock on to its time.
