@@ -393,6 +393,72 @@ test "a comment starts a line or follows a space, and may have more #s in it" wi
   })
 }
 
+test "a slip in a passage line doesn't become a junction" with scenarios {
+  slashes = """
+    passage shaft ramp room1 // old
+    passage vent room2 // new
+    exit shaft vent
+    close shaft ramp at 5
+    """
+  wide_hash = "passage shaft ramp room1\npassage vent room2 ＃ new\nexit shaft vent"
+  (study, message) = each(
+    (slashes, `line 1: a junction can't be named "//", which has no letter or numeral`),
+    (wide_hash, `line 2: a junction can't be named "＃", which has no letter or numeral`),
+    (
+      "passage shaft - a\nexit shaft",
+      `line 1: a junction can't be named "-", which has no letter or numeral`,
+    ),
+    (
+      "passage shaft east, west\npassage east vent\nexit shaft vent",
+      `line 1: a junction can't be named "east,", which ends in a comma`,
+    ),
+    (
+      "passage shaft nobody\nexit shaft\nclose shaft nobody at 5",
+      `line 1: a junction can't be named "nobody", which the report says when no one shelters`,
+    ),
+  )
+  with_tool(() => {
+    expect run_command("", input: study) == refused("standard input, {message}")
+  })
+}
+
+test "other odd names are still junctions, and a miner's name is still any word" with scenarios {
+  study = """
+    passage shaft -300 3,4 A' Nobody  # not // a, name
+    passage -300 坑道 ②
+    exit shaft
+    close 3,4 A' at 2
+    miner nobody at ②
+    miner ? at Nobody
+    """
+  expected = """
+    Signs at the end
+      shaft   EXIT
+      -300    -> shaft  1 passage to shaft
+      3,4     -> -300   2 passages to shaft
+      A'      SHELTER
+      Nobody  SHELTER
+      坑道    -> -300   2 passages to shaft
+      ②       -> 坑道   3 passages to shaft
+
+    Directed to shelter
+      A', Nobody
+
+    Miners
+      nobody: out by shaft at 3
+      ?: shelters in A' at 5
+      1 of 2 out, the last at 3.
+
+    Messages: 8 sent, 0 lost, 0 duplicated.
+    The last change was at tick 5.
+    Every junction with a way out is led to an exit, and every other one to shelter.
+
+    """
+  with_tool(() => {
+    expect run_command("--summary", input: study) == CommandResult { stdout: expected }
+  })
+}
+
 test "a name that looks the same on two lines doesn't split the map" with scenarios {
   twin = each("Süd\u{A0}", "Süd\u{200B}", "Su\u{308}d")
   with_tool(() => {
