@@ -274,3 +274,57 @@ test "any space can come before a comment, and no invisible character stands in 
     }
   }
 }
+
+// The first and last code point of each run of Unicode's letters and numerals.
+fn letters_and_numerals() -> List<[Int; 2]> {
+  ends = ["L", "N"].flat_map(name => unicode.category_ranges(name) else panic("it's a category"))
+  List.filled_by(ends.size / 2, at => [ends[2 * at], ends[2 * at + 1]])
+}
+
+// Wherever the word is in a passage line, it's a junction if it's a name, and is quoted if it
+// isn't.
+fn expect_name(word: Str, is_name: Bool) {
+  for line in ["{word} left right", "left {word} right", "left right {word} # a note"] {
+    (study, message) = reading("passage {line}")
+    expect study?.mine.places.size == if is_name { some(3) } else { none }
+    expect is_name or message.contains("\"{unicode.nfc(word)}\"")
+  }
+}
+
+test "a character can name a junction just if it's a letter or a numeral, in any script" {
+  runs = letters_and_numerals()
+  for [first, last] in runs {
+    for code in [first - 1, first, last, last + 1] {
+      c = Char.of(u32(code)) else continue
+      if c.is_space() or unicode.is_default_ignorable(c) { continue }
+      expect_name("{c}", runs.any(run => run[0] <= code <= run[1]))
+    }
+  }
+}
+
+table Piece | text: Str | is_readable: Bool {
+  nobody    | "nobody"  | true
+  hebrew    | "ח"       | true
+  fraction  | "½"       | true
+  comma     | ","       | false
+  slash     | "/"       | false
+  wide_hash | "＃"      | false
+  accent    | "\u{308}" | false
+  emoji     | "⛏"       | false
+}
+
+test "a word is a name if it has a letter or numeral, unless it ends in a comma or is nobody" {
+  pieces = [each(Piece.all), each(Piece.all), each(Piece.all)][..each(1..=3)]
+  is_name =
+    pieces.any(piece => piece.is_readable) and pieces.last() != :comma and pieces != [:nobody]
+  word = pieces.map(piece => piece.text).join("")
+  expect_name(word, is_name)
+  expect refusal("miner {word} at a") == "accepted"
+}
+
+test "an invisible character doesn't hide a slip in a name" {
+  // The second is a filler that Unicode counts as a letter.
+  unseen = each("\u{200B}", "\u{3164}")
+  slip = each("nobody", "d,", "-")
+  expect refusal("passage a {slip}{unseen}").contains("\"{slip}\"")
+}
