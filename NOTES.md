@@ -8,6 +8,9 @@
   messages have settled elsewhere. So SPEC.md wins, and such a hold is cut short (rule 11). The cost
   is that a sign may still turn twice in one tick, however long the hold.
 
+- **Should a name that ends in another script's comma be refused?** Only `,` counts as a comma, since
+  the ticket for names says not to guess at other slips. So `a，`, `a、` and `a،` are still names.
+
 ## Rules that must always hold
 1. A sign never points into a passage that it knows is closed.
 2. Once messages settle, following the arrows from any junction that has a way out reaches an exit,
@@ -44,6 +47,7 @@
   An accent may be typed with its letter or after it. Otherwise names match exactly, in case too.
 - Any Unicode space can come before a comment's `#`. An invisible character neither stands in for
   that space nor hides it.
+- A junction's name is judged once its invisible characters are dropped. A miner's is any word.
 - A map has to have an exit. A junction that the map never joins to one shows shelter from the start.
 - An exit never closes. To lose one, close the passages that lead to it.
 - A passage is named by its two ends, so a second one between the same junctions is refused, as is

@@ -93,6 +93,14 @@ fn Study.add_line(edit self, line: [u8]) {
     fail mistake("a line starts with one of {keywords}, and not with {keyword}")
   }
 
+  if statement is :passage {
+    for name in words[1..] {
+      if slip_in(name) is some(slip) {
+        fail mistake("a junction can't be named \"{name}\", {slip}")
+      }
+    }
+  }
+
   match (statement, words[1..]) {
     (:passage, [_, _, ..]) => for at in 2..words.size { @add_passage(words[at - 1], words[at]) }
     (:exit, [_, ..]) => for name in words[1..] { @mine.mark_exit(@junction(name)) }
@@ -158,6 +166,16 @@ fn Study.passage(self, a: Str, b: Str) -> Passage {
   if not @mine.passages.has(passage) { fail mistake("there's no passage between {a} and {b}") }
   passage
 }
+
+// Why this word can't name a junction, if it can't.
+fn slip_in(name: Str) -> Str? {
+  if not name.chars.any(is_letter_or_numeral) { return "which has no letter or numeral" }
+  if name.ends_with(",") { return "which ends in a comma" }
+  if name == "nobody" { return "which the report says when no one shelters" }
+  none
+}
+
+fn is_letter_or_numeral(c: Char) -> Bool { unicode.category(c).label[0] is 'L' | 'N' }
 
 // What a person sees before any comment, spelled so that a name matches wherever it looks the same.
 fn visible_text(line: [u8]) -> Text {
