@@ -467,6 +467,15 @@ test "a name that looks the same on two lines doesn't split the map" with scenar
   })
 }
 
+test "a mark of text direction is named, since nobody can see it" with scenarios {
+  study = "passage shaft ramp\npassage ramp \u{200F}חדר\u{200E}\nexit shaft\n"
+  with_tool(() => {
+    expect run_command("", input: study) == refused(
+      "standard input, line 2: the line has a control character or a mark of text direction, U+200F"
+    )
+  })
+}
+
 test "the timeline's columns line up when a name has wide characters" with scenarios {
   with_tool(() => {
     output = run_command(
