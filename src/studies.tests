@@ -212,6 +212,22 @@ test "an invisible character makes no difference, wherever it is" {
   }
 }
 
+test "a refusal names the first of the characters that can't be seen and aren't allowed" {
+  unseen = chars_where(c => c.is_unsafe_to_print() and c is not '\t' | '\n')
+  for first in unseen {
+    // A line break is refused ahead of anything else, so only another one may follow it here.
+    later = if first.is_space() { "\u{2028}" } else { "\u{202E}" }
+    message = refusal("passage a \u{200B}d{first}e{later}f")
+    some(digits) = message.cut_text("U+").1 else panic("\"{message}\" names no character")
+    expect digits.parse_digits(16).map(code => Int(code)) == Int(first)
+    expect digits.size >= 4 and digits == digits.upper_ascii()
+  }
+}
+
+test "a comment may have a control character or a mark of text direction" {
+  expect refusal("passage a d # \u{200F}חדר\u{1B}") == "accepted"
+}
+
 test "a letter names the same junction, whether it's typed as one character or several" {
   for letter in chars_where(c => unicode.is_letter(c) and unicode.nfd("{c}") != "{c}") {
     expect study_of("passage a {letter}\npassage {unicode.nfd("{letter}")} b")
