@@ -43,8 +43,11 @@
 - Whether a held arrow is still downhill is judged after any raise that the same event causes.
 - Lines end with LF or CR LF. Any other break inside one, such as a lone CR, is refused, even in a
   comment.
-- Any Unicode space separates words, and invisible characters such as a byte-order mark are dropped.
-  An accent may be typed with its letter or after it. Otherwise names match exactly, in case too.
+- A control character other than a tab, or a mark of text direction such as U+200F, is refused unless
+  it's in a comment. The message names the line's first, or its first break if it has one inside it.
+- Any Unicode space separates words, and other invisible characters, such as a byte-order mark, are
+  dropped. An accent may be typed with its letter or after it. Otherwise names match exactly, in case
+  too.
 - Any Unicode space can come before a comment's `#`. An invisible character neither stands in for
   that space nor hides it.
 - A junction's name is judged once its invisible characters are dropped. A miner's is any word.

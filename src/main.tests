@@ -327,7 +327,7 @@ test "bad input is refused before anything is printed" with scenarios {
 test "closures aren't lost in a comment, in a file whose lines end with CR alone" with scenarios {
   with_tool(() => {
     expect run_command("--summary map -", input: "# Roof falls\rclose a b at 9\r")
-      == refused("standard input, line 1: a line has to end with LF or CR LF")
+      == refused("standard input, line 1: a line has to end with LF or CR LF, and not with U+000D")
   })
 }
 

@@ -180,8 +180,8 @@ fn is_letter_or_numeral(c: Char) -> Bool { unicode.category(c).label[0] is 'L' |
 // What a person sees before any comment, spelled so that a name matches wherever it looks the same.
 fn visible_text(line: [u8]) -> Text {
   // What follows a break looks like a line of its own, even if a comment would swallow it.
-  if line.trim().utf8_lossy().char_list().any(is_line_break) {
-    fail mistake("a line has to end with LF or CR LF")
+  if line.trim().utf8_lossy().chars.first_where(is_line_break) is some(c) {
+    fail mistake("a line has to end with LF or CR LF, and not with {code_point(c)}")
   }
 
   (before_comment, comment) = line.cut('#')
@@ -189,7 +189,7 @@ fn visible_text(line: [u8]) -> Text {
   var visible = ""
   for c in text.chars {
     if c.is_unsafe_to_print() and not c.is_space() {
-      fail mistake("the line has a control character")
+      fail mistake("the line has a control character or a mark of text direction, {code_point(c)}")
     }
 
     if not unicode.is_default_ignorable(c) { visible.push_char(c) }
@@ -204,6 +204,8 @@ fn visible_text(line: [u8]) -> Text {
 }
 
 fn is_line_break(c: Char) -> Bool { c is '\n'..='\r' | '\u{85}' | '\u{2028}' | '\u{2029}' }
+
+fn code_point(c: Char) -> Text { "U+{Int(c).hex(4).upper_ascii()}" }
 
 fn delay(shortest_word: Str, longest_word: Str) -> Delay {
   shortest = number(shortest_word, 1, max_ticks)

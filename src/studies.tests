@@ -33,7 +33,8 @@ test "each mistake is explained" {
   expect refusal("exit d") == "no passage so far leads to d"
   expect refusal("close a c at 1") == "there's no passage between a and c"
   expect refusal("close c b at 2") == "the passage between c and b is already closed"
-  expect refusal("passage a \u{1B}[2J") == "the line has a control character"
+  expect refusal("passage a \u{1B}[2J")
+    == "the line has a control character or a mark of text direction, U+001B"
   expect refusal([255]) == "the line isn't UTF-8"
 }
 
