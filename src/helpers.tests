@@ -26,6 +26,18 @@ pub fn study_of(text: Str) -> Study {
   study
 }
 
+// A drift loses its only exit. Its side rooms then fall in one by one, and each starts a new
+// search.
+pub fn cut_off_drift(length: Int, rooms: Int, interval: Int) -> Text {
+  var text = ""
+  for at in 0..length { text.add("passage {at} {at + 1}\n") }
+  for at in 1..=rooms {
+    text.add("passage {at} r{at}\nclose {at} r{at} at {at * interval}\n")
+  }
+
+  "{text}exit 0\nclose 0 1 at 0\n"
+}
+
 // A winding tree of drifts with some crosscuts, whose closures overlap with one another's searches.
 // In half of these studies, the signs hold their arrows.
 pub fn random_study(edit rng: random.Rng) -> Study {

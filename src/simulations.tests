@@ -1,7 +1,8 @@
 import random
+import sim
 import ./cables { Delay, Faults, Traffic }
 import ./helpers {
-  random_evacuation, random_faults, random_hold, random_study, study_of,
+  cut_off_drift, random_evacuation, random_faults, random_hold, random_study, study_of,
   random_study_with_dead_cables,
 }
 import ./models
@@ -296,4 +297,25 @@ test "nobody is misled whenever messages have settled, though signs are still ho
       }
     }
   }
+}
+
+// A copy has all that the simulation holds, whichever field that's in.
+fn bytes_held(simulation: Simulation) -> Int {
+  var copies = List<Simulation>()
+  sim.bytes_allocated(() => copies.push(simulation))
+}
+
+fn expect_steady_memory(study: Study, seed: Int = 1) {
+  var simulation = Simulation(study, seed), changes = 0
+  at_start = bytes_held(simulation)
+  while simulation.advance() is not none {
+    changes += 1
+    if changes % 100 == 0 { expect bytes_held(simulation) <= 2 * at_start }
+  }
+
+  expect changes >= 500
+}
+
+test "a run's memory doesn't grow as falls go on in a cut-off drift" {
+  expect_steady_memory(study_of("{cut_off_drift(100, 99, 100)}hold {each(0, 1_000_000_000)}"))
 }
