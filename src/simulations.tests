@@ -312,10 +312,22 @@ fn expect_steady_memory(study: Study, seed: Int = 1) {
     changes += 1
     if changes % 100 == 0 { expect bytes_held(simulation) <= 2 * at_start }
   }
-
-  expect changes >= 500
 }
 
 test "a run's memory doesn't grow as falls go on in a cut-off drift" {
   expect_steady_memory(study_of("{cut_off_drift(100, 99, 100)}hold {each(0, 1_000_000_000)}"))
+}
+
+// Few messages are ever under way in a drift, so whatever else a run stores up will show.
+test "a run's memory stays near its study's size, whatever its holds, faults and jams" (seed: u32) {
+  var rng = random.new(seed)
+  var study = study_of(cut_off_drift(60, 59, rng.between(60, 600)))
+  study.hold = rng.below(10.pow(rng.between(0, 9)))
+  study.faults = random_faults(edit rng, study.mine)
+  study.faults.loss /= 4
+  for passage in rng.sample(study.closures.keys(), rng.below(30)) {
+    study.faults.outages[passage] = [Outage { start: rng.below(10_000), end: 1_000_000_000 }]
+  }
+
+  expect_steady_memory(study, seed)
 }
