@@ -45,6 +45,16 @@ pub spec fn is_way_out(network: Network, route: [Junction]) -> Bool {
     and every at in 1..route.size { is_open(network, route[at - 1], route[at]) }
 }
 
+// No sign is told a height above its neighbor's own, nor one through a passage that the neighbor
+// has seen close.
+pub proof fn no_false_height_arrives(network: Network, junction: Junction, height: Height) {
+  require network.is_possible(junction, :announced(height))
+  claim network.signs.get(height.junction) is some(sender)
+    and height <= sender.height
+    and sender.links.has(junction)
+    and not sender.knows_closed(junction)
+}
+
 // Nobody is told to shelter while they have a way out, even for a moment.
 pub proof fn no_needless_shelter(network: Network, route: [Junction]) {
   require is_way_out(network, route)

@@ -15,7 +15,7 @@ import ./signs { Event, Sign }
 
 pub type Network {
   pub readonly signs: List<Sign>,
-  held: Set<Height>,                     // every height that a sign has had
+  held: ProofOnly<SpecSet<Height>>,      // every height that a sign has had
   sealed: ProofOnly<SpecSet<Junction>>,  // the junctions that are known to have no way out
   pub readonly history: ProofOnly<History>,
 }
@@ -29,8 +29,8 @@ pub type Network {
   claim raises_are_ranked(@signs, @held, @history)
 
 // All that a sign believes about a neighbor was once true, and heights have only risen since.
-pub spec fn is_truthful(all: [Sign], held: Set<Height>) -> Bool {
-  (every height in held {
+pub spec fn is_truthful(all: [Sign], held: SpecSet<Height>) -> Bool {
+  (every height in held.keys() {
     height.junction < all.size and height <= all[height.junction].height
   })
     and every junction, sign in all {
@@ -101,13 +101,13 @@ pub fn Network.new(mine: Mine) -> Network {
     installed.push(Sign(place.is_exit, surveyed[junction], around))
   }
 
-  held = Set.of(surveyed)
+  spec held = SpecSet.of(surveyed)
   proof starts_truthful(mine, installed, surveyed, held)
   proof starts_sealed(mine, installed, surveyed, unreached(distances))
   proof starts_steady(installed, held)
   Network {
     signs: installed,
-    held,
+    held: proof_only(held),
     sealed: proof_only(unreached(distances)),
     history: proof_only(History {}),
   }
@@ -115,7 +115,7 @@ pub fn Network.new(mine: Mine) -> Network {
 
 // All that the signs ask of the cables: that they don't make up a message, and don't deliver a
 // height after its sender has seen the passage close.
-pub fn Network.is_possible(self, junction: Junction, event: Event) -> Bool {
+pub spec fn Network.is_possible(self, junction: Junction, event: Event) -> Bool {
   match event {
     :announced(height) => @held.has(height)
       and @signs[height.junction].links.get(junction) is some(link)
@@ -135,7 +135,6 @@ pub fn Network.handle(
   hold_until: Int? = none,
 ) -> Reason? {
   proved require @is_possible(junction, event)
-  require @is_possible(junction, event)  // This holds tests to it as well.
 
   // Only that sign changes, and by its own rules.
   claim @signs.size == old @signs.size
@@ -191,7 +190,7 @@ pub fn Network.handle(
   spec before = @signs
   spec held_before = @held
   reason = @signs[junction].handle(event, hold_until)
-  if reason is not none { @held.add(@signs[junction].height) }
+  @held = proof_only(@held.with_key(@signs[junction].height))
 
   spec step = Step { before, held_before, at: junction, event, after: @signs, held: @held }
   proof stays_truthful(step)

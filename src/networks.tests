@@ -27,12 +27,3 @@ test "a network isn't quiet until every height is acknowledged, even one that sh
 
   expect network.is_quiet()
 }
-
-test "an old height may arrive, but not a made-up one, nor one through a closed passage" {
-  var network = Network(mine_of(3, [(0, 1), (1, 2)]))
-  first = network.signs[1].height
-  _ = network.handle(1, :closed(0))
-  expect network.is_possible(2, :announced(first))
-  expect not network.is_possible(2, :announced(Height { ..first, offset: 9 }))
-  expect not network.is_possible(0, :announced(first))
-}

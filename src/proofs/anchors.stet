@@ -5,13 +5,13 @@
 // the search can't strand the sign again while the passage between them is open.
 part of networks
 
-spec fn is_anchor(all: [Sign], held: Set<Height>, anchor: Height, own: Height) -> Bool {
+spec fn is_anchor(all: [Sign], held: SpecSet<Height>, anchor: Height, own: Height) -> Bool {
   held.has(anchor)
     and anchor.is_in(own.search)
     and sees_open(all, own.junction, anchor.junction)
     and heard_of(all, own.junction, anchor.junction) is some(heard)
     and heard >= anchor
-    and every height in held {
+    and every height in held.keys() {
       if height.is_in(own.search) {
         (if height.junction == own.junction and height.is_outward() { height < anchor })
           and if height.junction == anchor.junction and not height.is_outward() { height < own }
@@ -19,38 +19,38 @@ spec fn is_anchor(all: [Sign], held: Set<Height>, anchor: Height, own: Height) -
     }
 }
 
-spec fn has_anchor(all: [Sign], held: Set<Height>, own: Height) -> Bool {
+spec fn has_anchor(all: [Sign], held: SpecSet<Height>, own: Height) -> Bool {
   opaque
 
-  any anchor in held { is_anchor(all, held, anchor, own) }
+  any anchor in held.keys() { is_anchor(all, held, anchor, own) }
 }
 
 spec fn leads_search(sign: Sign) -> Bool { sign.awaits_echo and sign.height.offset == 0 }
 
 // Whether no message can make this sign start a search.
-spec fn is_steady(all: [Sign], held: Set<Height>, sign: Sign) -> Bool {
+spec fn is_steady(all: [Sign], held: SpecSet<Height>, sign: Sign) -> Bool {
   sign.is_exit
     or sign.height.is_cut_off
     or leads_search(sign)
     or (has_anchor(all, held, sign.height) and sign.awaits_echo == sign.height.is_outward())
 }
 
-spec fn origins_are_highest(held: Set<Height>) -> Bool {
-  every height in held {
+spec fn origins_are_highest(held: SpecSet<Height>) -> Bool {
+  every height in held.keys() {
     if height.is_outward() and height.offset == 0 { height.junction == height.search.origin }
   }
 }
 
-spec fn unshaken_are_steady(all: [Sign], held: Set<Height>, shaken: SpecSet<Junction>) -> Bool {
+spec fn unshaken_are_steady(all: [Sign], held: SpecSet<Height>, shaken: SpecSet<Junction>) -> Bool {
   opaque
 
   origins_are_highest(held)
     and every junction, sign in all { shaken.has(junction) or is_steady(all, held, sign) }
 }
 
-proof fn starts_steady(all: [Sign], held: Set<Height>) {
+proof fn starts_steady(all: [Sign], held: SpecSet<Height>) {
   require is_truthful(all, held) and every sign in all { not sign.awaits_echo }
-  require every height in held {
+  require every height in held.keys() {
     height.search == survey and height == all[height.junction].height
   }
 
@@ -137,7 +137,7 @@ proof fn steady_starts_no_search(step: Step, reason: Reason?) {
       }
     }
 
-    prove every anchor in step.held_before {
+    prove every anchor in step.held_before.keys() {
       not is_anchor(step.before, step.held_before, anchor, former)
     } by {
       if is_anchor(step.before, step.held_before, anchor, former) {
@@ -166,7 +166,7 @@ proof fn stays_steady(step: Step, reason: Reason?, junction: Junction) {
   } else if leads_search(former) {
     origin_never_reflects(step, reason)
   } else {
-    prove every anchor in step.held_before {
+    prove every anchor in step.held_before.keys() {
       if is_anchor(step.before, step.held_before, anchor, former.height) {
         is_anchor(step.after, step.held, anchor, sign.height)
       }

@@ -80,7 +80,7 @@ proof fn only_origin_is_pending(step: Step, child: Height) {
   claim child.junction == step.at
   decreases -child.offset
 
-  prove every parent in step.held_before {
+  prove every parent in step.held_before.keys() {
     not is_parent(step.before, step.held_before, parent, child)
   } by {
     if is_parent(step.before, step.held_before, parent, child) {
@@ -107,7 +107,7 @@ proof fn search_went_everywhere(
 
   what_changes(step)
   if junction != step.at {
-    prove every height in step.held_before {
+    prove every height in step.held_before.keys() {
       if is_pending(step.held_before, height) and height.search == search {
         height.junction == step.at
       }

@@ -15,7 +15,7 @@ spec fn is_installed(sign: Sign, place: Place, junction: Int, surveyed: [Height]
     }
 }
 
-proof fn starts_truthful(mine: Mine, all: [Sign], surveyed: [Height], held: Set<Height>) {
+proof fn starts_truthful(mine: Mine, all: [Sign], surveyed: [Height], held: SpecSet<Height>) {
   require all.size == mine.places.size and surveyed.size == all.size
   require every at, height in surveyed { height.junction == at }
   require every at, sign in all { is_installed(sign, mine.places[at], at, surveyed) }
@@ -38,11 +38,11 @@ spec fn heard_of(all: [Sign], junction: Junction, neighbor: Junction) -> Height?
 // One event at one sign, with the state before and after it.
 spec data Step {
   before: List<Sign>,
-  held_before: Set<Height>,
+  held_before: SpecSet<Height>,
   at: Junction,
   event: Event,
   after: List<Sign>,
-  held: Set<Height>,
+  held: SpecSet<Height>,
 }
 
 spec fn Step.is_valid(self) -> Bool {

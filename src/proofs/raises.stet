@@ -12,10 +12,10 @@ spec fn rung(searches: [Search], height: Height) -> Int {
   2 * searches_up_to(searches, height.search) - Int(height.is_outward()) + Int(height.is_cut_off)
 }
 
-spec fn raises_are_ranked(all: [Sign], held: Set<Height>, history: History) -> Bool {
+spec fn raises_are_ranked(all: [Sign], held: SpecSet<Height>, history: History) -> Bool {
   opaque
 
-  (every height in held {
+  (every height in held.keys() {
     height.search == survey or history.searches.has(height.search)
   })
     and every sign in all {

@@ -6,12 +6,12 @@
 // surrounded, every other sign that joined has reflected, and did so with all its neighbors joined.
 part of networks
 
-spec fn has_joined(held: Set<Height>, junction: Junction, search: Search) -> Bool {
-  any height in held { height.junction == junction and height.is_in(search) }
+spec fn has_joined(held: SpecSet<Height>, junction: Junction, search: Search) -> Bool {
+  any height in held.keys() { height.junction == junction and height.is_in(search) }
 }
 
-spec fn has_reflected(held: Set<Height>, junction: Junction, search: Search) -> Bool {
-  any height in held {
+spec fn has_reflected(held: SpecSet<Height>, junction: Junction, search: Search) -> Bool {
+  any height in held.keys() {
     height.junction == junction and height.is_in(search) and height.is_reflected
   }
 }
@@ -21,16 +21,16 @@ spec fn sees_in(all: [Sign], junction: Junction, neighbor: Junction, search: Sea
 }
 
 // Exits join no search, and any other sign joins each one once at most, no higher than its origin.
-spec fn is_orderly(all: [Sign], held: Set<Height>) -> Bool {
+spec fn is_orderly(all: [Sign], held: SpecSet<Height>) -> Bool {
   (every sign in all {
     (if sign.is_exit { sign.height.is_in(survey) })
       and if sign.awaits_echo { sign.height.is_outward() }
   })
-    and (every height in held {
+    and (every height in held.keys() {
       height.search >= survey and if height.is_outward() { height.offset <= 0 }
     })
-    and every a in held {
-      every b in held {
+    and every a in held.keys() {
+      every b in held.keys() {
         if a.is_outward() and b.is_outward() and a.junction == b.junction and a.search == b.search {
           a == b
         }
@@ -50,8 +50,8 @@ spec fn keeps_listeners(all: [Sign]) -> Bool {
 }
 
 // A search spreads no further from a sign that has reflected it.
-spec fn stops_at_reflections(all: [Sign], held: Set<Height>) -> Bool {
-  every height in held {
+spec fn stops_at_reflections(all: [Sign], held: SpecSet<Height>) -> Bool {
+  every height in held.keys() {
     every neighbor: Junction {
       if height.is_reflected
           and not height.is_cut_off
@@ -63,13 +63,13 @@ spec fn stops_at_reflections(all: [Sign], held: Set<Height>) -> Bool {
   }
 }
 
-spec fn is_pending(held: Set<Height>, height: Height) -> Bool {
+spec fn is_pending(held: SpecSet<Height>, height: Height) -> Bool {
   held.has(height)
     and height.is_outward()
     and not has_reflected(held, height.junction, height.search)
 }
 
-spec fn is_parent(all: [Sign], held: Set<Height>, parent: Height, child: Height) -> Bool {
+spec fn is_parent(all: [Sign], held: SpecSet<Height>, parent: Height, child: Height) -> Bool {
   is_pending(held, parent)
     and parent.search == child.search
     and parent.offset > child.offset
@@ -77,24 +77,24 @@ spec fn is_parent(all: [Sign], held: Set<Height>, parent: Height, child: Height)
     and heard >= parent
 }
 
-spec fn has_parent(all: [Sign], held: Set<Height>, child: Height) -> Bool {
+spec fn has_parent(all: [Sign], held: SpecSet<Height>, child: Height) -> Bool {
   opaque
 
-  any parent in held { is_parent(all, held, parent, child) }
+  any parent in held.keys() { is_parent(all, held, parent, child) }
 }
 
 // Until a sign reflects a search, nor does its parent.
-spec fn parents_wait(all: [Sign], held: Set<Height>) -> Bool {
+spec fn parents_wait(all: [Sign], held: SpecSet<Height>) -> Bool {
   opaque
 
-  every child in held {
+  every child in held.keys() {
     if is_pending(held, child) and child.junction != child.search.origin {
       has_parent(all, held, child)
     }
   }
 }
 
-spec fn searches_are_sound(all: [Sign], held: Set<Height>) -> Bool {
+spec fn searches_are_sound(all: [Sign], held: SpecSet<Height>) -> Bool {
   is_orderly(all, held)
     and keeps_listeners(all)
     and stops_at_reflections(all, held)
@@ -192,7 +192,7 @@ proof fn parent_still_waits(step: Step, child: Height) {
   if step.held_before.has(child) {
     prove is_pending(step.held_before, child)
     prove has_parent(step.before, step.held_before, child)
-    prove every parent in step.held_before {
+    prove every parent in step.held_before.keys() {
       if is_parent(step.before, step.held_before, parent, child) {
         is_parent(step.after, step.held, parent, child)
       }
@@ -226,7 +226,7 @@ proof fn searches_stay_sound(step: Step) {
 
   stays_orderly(step)
   still_keeps_listeners(step)
-  prove every height in step.held {
+  prove every height in step.held.keys() {
     every neighbor: Junction {
       if height.is_reflected
           and not height.is_cut_off
@@ -239,7 +239,7 @@ proof fn searches_stay_sound(step: Step) {
     reflection_has_no_way_on(step, height, neighbor)
   }
 
-  prove every child in step.held {
+  prove every child in step.held.keys() {
     if is_pending(step.held, child) and child.junction != child.search.origin {
       has_parent(step.after, step.held, child)
     }
