@@ -29,6 +29,8 @@
     is never held back.
 12. A hold changes only which arrows show along the way. The heights, the messages, the signs at the
     end and the exit code are the same as without it, for every seed. `hold 0` changes nothing.
+13. With no miners, memory depends on the study's size and the messages under way, and not on how
+    long the run has lasted.
 
 ## Other rules
 - A closure is for good. That's what lets a sign be certain of a cutoff.

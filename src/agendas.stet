@@ -1,4 +1,5 @@
 // What a simulation has yet to do, and its clock.
+import sorted { SortedMap }
 import ./heights { Height, Junction }
 import ./signs { Event }
 import ./studies { Closure }
@@ -11,8 +12,7 @@ pub type Task =
   | end_hold(Junction, until: Int)
 
 // Tasks that are due at the same time run in the order that they were scheduled, except that holds
-// end after all the others, and in the map's order. So a hold's order is its junction, and every
-// other task's is negative.
+// end after all the others, and in the map's order.
 data Scheduled { time: Int, order: Int, task: Task }
 
 fn is_earlier(a: Scheduled, b: Scheduled) -> Bool { (a.time, a.order) < (b.time, b.order) }
@@ -20,14 +20,25 @@ fn is_earlier(a: Scheduled, b: Scheduled) -> Bool { (a.time, a.order) < (b.time,
 pub type Agenda {
   pub readonly now: Int = 0,
   waiting: Heap<Scheduled> = Heap(),
-  next_order: Int = Int.min_value(),
+  next_order: Int = 0,
+
+  // The ends of holds are kept apart, so that each sign has at most one, however often it turns.
+  end_times: Map<Junction, Int> = Map(),
+  ends: SortedMap<(Int, Junction), ()> = SortedMap.new(),
 }
   claim is_heap(@waiting.items(), is_earlier)
-  claim every scheduled in @waiting.items() { scheduled.time >= @now }
+  claim every scheduled in @waiting.items() {
+    scheduled.time >= @now and scheduled.task is not :end_hold(_, _)
+  }
+
+  claim @ends.is_valid()
+  claim every junction, time in @end_times { time >= @now and @ends.has((time, junction)) }
+  claim every entry in @ends.entries() { @end_times.get(entry.key.1) == entry.key.0 }
 
 pub spec fn Agenda.has(self, task: Task) -> Bool {
   opaque
 
+  if task is :end_hold(junction, until) { return @end_times.get(junction) == until }
   any scheduled in @waiting.items() { scheduled.task == task }
 }
 
@@ -36,6 +47,10 @@ pub spec fn Agenda.due(self, time: Int, task: Task) -> Int {
   opaque
 
   claim result >= 0
+
+  if task is :end_hold(junction, until) {
+    return Int(time == until and @end_times.get(junction) == until)
+  }
 
   @waiting.items().count(scheduled => scheduled.time == time and scheduled.task == task)
 }
@@ -50,7 +65,7 @@ pub fn Agenda.new() -> Agenda {
 }
 
 pub fn Agenda.schedule(edit self, time: Int, task: Task) {
-  proved require time >= @now
+  proved require time >= @now and task is not :end_hold(_, _)
   claim @now == old @now
   claim every other: Task { @has(other) == (other == task or (old self).has(other)) }
   claim every at: Int {
@@ -59,9 +74,36 @@ pub fn Agenda.schedule(edit self, time: Int, task: Task) {
     }
   }
 
-  order: Int = if task is :end_hold(junction, _) { junction } else { @next_order }
-  @waiting.push(Scheduled { time, order, task }, is_earlier)
+  @waiting.push(Scheduled { time, order: @next_order, task }, is_earlier)
   @next_order += 1
+}
+
+// This replaces the end of any earlier hold of that sign's.
+pub fn Agenda.schedule_end_of_hold(edit self, time: Int, junction: Junction) {
+  proved require time >= @now
+  claim @now == old @now
+  claim every task: Task {
+    @has(task)
+      == if task is :end_hold(sign, until) and sign == junction {
+        until == time
+      } else {
+        (old self).has(task)
+      }
+  }
+
+  claim every at: Int {
+    every task: Task {
+      @due(at, task)
+        == if task is :end_hold(sign, until) and sign == junction {
+          Int(until == time and at == time)
+        } else {
+          (old self).due(at, task)
+        }
+    }
+  }
+
+  if @end_times.put(junction, time) is some(former) { _ = @ends.remove((former, junction)) }
+  _ = @ends.put((time, junction), ())
 }
 
 // Removes the earliest task, and moves the clock on to its time.
@@ -78,6 +120,14 @@ pub fn Agenda.next(edit self) -> Task? {
     every task: Task {
       (old self).due(time, task) == @due(time, task) + Int(time == @now and result == task)
     }
+  }
+
+  if @ends.first()?.key is some((time, junction))
+      and not (@waiting.peek() is some(other) and other.time <= time) {
+    _ = @ends.pop_first()
+    _ = @end_times.swap_remove(junction)
+    @now = time
+    return :end_hold(junction, time)
   }
 
   earliest = try @waiting.pop(is_earlier)

@@ -223,7 +223,7 @@ fn Simulation.perform(edit self, task: Task) -> Change? {
       none
     }
     :end_hold(junction, until) => {
-      // This hold may have been cut short. Any newer one has an end of its own.
+      // SHELTER may have cut this hold short.
       if @network.signs[junction].hold?.until != until { return none }
       :reaction(try @react(junction, :hold_ended))
     }
@@ -270,7 +270,7 @@ fn Simulation.react(edit self, junction: Junction, event: Event) -> Reaction? {
   reason = @network.handle(junction, event, hold_until)
   after = @network.signs[junction].display()
   if after != before and @network.signs[junction].hold is some(hold) {
-    @agenda.schedule(hold.until, :end_hold(junction, hold.until))
+    @agenda.schedule_end_of_hold(hold.until, junction)
   }
 
   if @network.signs[junction].reply(event) is some((to, reply)) { @send(junction, to, reply) }
