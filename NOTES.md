@@ -31,6 +31,7 @@
     end and the exit code are the same as without it, for every seed. `hold 0` changes nothing.
 13. With no miners, memory depends on the study's size and the messages under way, and not on how
     long the run has lasted.
+14. What becomes of a miner never depends on which other miners there are.
 
 ## Other rules
 - A closure is for good. That's what lets a sign be certain of a cutoff.

@@ -1,5 +1,5 @@
 import random
-import ./helpers { random_evacuation, study_of }
+import ./helpers { cut_off_drift, random_evacuation, study_of }
 import ./models
 import ./simulations { Simulation }
 import ./recordings { Recording }
@@ -62,10 +62,16 @@ test "a miner isn't circling for good until the last change, even if that's far 
 
 fn expect_modeled_journeys(study: studies.Study, seed: Int) {
   recording = Recording(study, seed)
-  var stretches = Stretches(recording)
   ticks = models.displays_by_tick(study, seed)
-  for _, start in study.miners {
-    expect follow(edit stretches, start) == models.journey(study, ticks, start).0
+  expected = study.miners.map((_, start) => models.journey(study, ticks, start).0)
+
+  // Miners share their stretches, but the model follows each alone. These small mines seldom have a
+  // stretch that's usually worth keeping, so all are kept too, until there's no more room.
+  for unshared in [Stretches(recording), Stretches(recording, 4), Stretches(recording, 0)] {
+    var stretches = copy unshared
+    for miner, start in study.miners.values() {
+      expect follow(edit stretches, start) == expected[miner]
+    }
   }
 }
 
@@ -87,6 +93,19 @@ test "a journey agrees with the model on a long circle that keeps moving" (seed:
 
   text.add("passage {pillars} top shaft\nexit shaft\nclose shaft top at 0\n")
   text.add("jam top {pillars} from 0\njam top next from 2{each("", " until 500")}")
+  expect_modeled_journeys(study_of(text), seed)
+}
+
+test "a journey in a cut-off drift agrees with the model, whoever went before" (seed: u32) {
+  var rng = random.new(seed)
+  length = rng.between(10, 40)
+  delay = rng.between(1, 3)
+  var text = cut_off_drift(length, rng.between(1, 9), length * delay)
+  text.add("delay {rng.between(1, delay)} to {delay}\nwalk {rng.between(1, 4)}\n")
+  for miner in 0..20 {
+    text.add("miner {miner} at {rng.between(1, length)} from {rng.below(100)}\n")
+  }
+
   expect_modeled_journeys(study_of(text), seed)
 }
 

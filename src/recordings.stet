@@ -28,20 +28,29 @@ pub spec fn Track.display(self, time: Int) -> Display {
   }
 }
 
-// What a sign shows at the end of some tick, and the next tick in which it turns, if there's one.
-pub data Showing { display: Display, until: Int? }
+// What a sign shows at the end of some tick, and the ticks of its last turn and its next, if any.
+pub data Showing { display: Display, since: Int?, until: Int? }
 
 pub fn Track.at(self, time: Int) -> Showing {
   claim result.display == @display(time) and not (result.until is some(turn) and turn <= time)
-  claim every later: Int {
-    if time <= later and not (result.until is some(turn) and turn <= later) {
-      @display(later) == result.display
+  claim not (result.since is some(turn) and turn > time)
+  claim every other: Int {
+    if not (result.since is some(turn) and turn > other)
+        and not (result.until is some(turn) and turn <= other) {
+      @display(other) == result.display
     }
   }
 
   past = @turns.partition_point(turn => turn.time <= time)
-  Showing { display: @turns[..past].last()?.display else @first, until: @turns.get(past)?.time }
+  latest = @turns[..past].last()
+  Showing {
+    display: latest?.display else @first,
+    since: latest?.time,
+    until: @turns.get(past)?.time,
+  }
 }
+
+pub fn Track.turn_count(self) -> Int { @turns.size }
 
 fn Track.turn(edit self, now: Int, display: Display) {
   require not (@turns.last() is some(latest) and latest.time > now)

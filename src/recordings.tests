@@ -5,8 +5,8 @@ import ./models
 test "a sign that turns twice in a tick is recorded as it ends that tick" {
   study = study_of("passage 0 1 2 0\npassage 1 3 0\nexit 0\nclose 0 1 at 4\nclose 1 2 at 4")
   track = Recording(study, 1).tracks[1]
-  expect track.at(3) == Showing { display: :arrow(0), until: 4 }
-  expect track.at(4) == Showing { display: :arrow(3), until: none }
+  expect track.at(3) == Showing { display: :arrow(0), since: none, until: 4 }
+  expect track.at(4) == Showing { display: :arrow(3), since: 4, until: none }
 }
 
 test "the last change may be a sign that sees a closure and stays as it is" {

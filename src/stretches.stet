@@ -4,9 +4,13 @@
 // the arrows that ranks at least as high, which is made up of the stretches of those between. So a
 // long walk is only a few stretches, and a sign that turns spoils only a few. The stretch of a
 // circle's highest junction is a whole lap.
+//
+// Miners are followed one at a time, so a junction's latest stretch is seldom for the time at which
+// the next miner comes. Those that were hard to work out are therefore kept, whatever their times.
 part proofs/stretches
 
 import random
+import sorted { SortedMap }
 import ./heights { Junction }
 import ./mines { Passage }
 import ./recordings { Recording }
@@ -19,9 +23,19 @@ pub type Stretches {
   pub readonly recording: read Recording,
   ranks: List<Int>,
   known: List<Stretch?>,
+  kept: List<SortedMap<Int, Stretch>>,  // for each junction, by `latest`
+  kept_count: Int = 0,
+  room: Int,           // the most that are kept at once
+  effort: Int = 0,     // counts searches for a stretch, but not those that a kept one stands for
+  worth_keeping: Int,  // the effort at which one is kept
 }
   claim every from, remembered in @known {
     if remembered is some(stretch) { stretch.is_real(@recording, from) }
+  }
+
+  claim every from, by_time in @kept {
+    by_time.is_valid()
+      and every entry in by_time.entries() { entry.value.is_real(@recording, from) }
   }
 
 // Whether someone who follows the arrows from this time is at `to` at `arrival`, having neither
@@ -43,11 +57,18 @@ pub spec fn walks_freely(
     and walks_freely(recording, next, later, to, arrival)
 }
 
-pub fn Stretches.new(recording: Recording) -> Stretches {
+pub fn Stretches.new(recording: Recording, worth_keeping: Int = 32) -> Stretches {
   // The ranks affect only the speed, so any seed will do.
   var ranks = List.filled_by(recording.tracks.size, rank => Int(rank)), rng = random.new(0)
   rng.shuffle(edit ranks)
-  Stretches { recording, known: List.filled(ranks.size, none), ranks }
+  Stretches {
+    recording,
+    known: List.filled(ranks.size, none),
+    kept: List.filled_by(ranks.size, _ => SortedMap.new()),
+    room: recording.tracks.sum(track => 1 + track.turn_count()),
+    worth_keeping,
+    ranks,
+  }
 }
 
 // A stretch for a miner who reads this sign at this time. There's none if they wouldn't get through
@@ -63,6 +84,8 @@ pub fn Stretches.find(edit self, from: Junction, time: Int) -> Stretch? {
     found.earliest <= time <= found.latest and found.is_real(@recording, from)
   }
 
+  @effort += 1
+  effort_before = @effort
   var stretch = try (@recall(from, time) else one_passage(@recording, from, time))
   while @ranks[stretch.to] < @ranks[from] {
     invariant stretch.earliest <= time <= stretch.latest and stretch.is_real(@recording, from)
@@ -74,6 +97,11 @@ pub fn Stretches.find(edit self, from: Junction, time: Int) -> Stretch? {
   }
 
   @known[from] = stretch
+  if @effort - effort_before >= @worth_keeping {
+    @keep(from, stretch)
+    @effort = effort_before
+  }
+
   if stretch.to != from { return stretch }
 
   // It's a lap, which they go around for as long as it can still be started.
@@ -83,9 +111,27 @@ pub fn Stretches.find(edit self, from: Junction, time: Int) -> Stretch? {
 }
 
 fn Stretches.recall(self, from: Junction, time: Int) -> Stretch? {
-  stretch = try @known[from]
-  if stretch.earliest <= time <= stretch.latest { stretch } else { none }
+  if @known[from] is some(stretch) and stretch.covers(time) { return stretch }
+  if @kept[from].is_empty() { return none }
+  var later = @kept[from].iter().at_least(time)
+  entry = try later.next()
+  if entry.value.covers(time) { entry.value } else { none }
 }
+
+fn Stretches.keep(edit self, from: Junction, stretch: Stretch) {
+  proved require stretch.is_real(@recording, from)
+
+  // Miners who never fall into step would otherwise fill memory with stretches that nobody reuses.
+  if @kept_count >= @room {
+    for edit by_time in @kept { by_time.clear() }
+    @kept_count = 0
+  }
+
+  _ = @kept[from].put(stretch.latest, stretch)
+  @kept_count += 1
+}
+
+fn Stretch.covers(self, time: Int) -> Bool { @earliest <= time <= @latest }
 
 fn one_passage(recording: Recording, from: Junction, time: Int) -> Stretch? {
   claim if result is some(found) {
@@ -103,7 +149,10 @@ fn one_passage(recording: Recording, from: Junction, time: Int) -> Stretch? {
     too_late = min(too_late, closed - ticks)
   }
 
-  if time >= too_late { none } else { Stretch { to, ticks, earliest: time, latest: too_late - 1 } }
+  if time >= too_late { return none }
+
+  // It reaches back to the sign's last turn, so that it also serves miners who come earlier.
+  Stretch { to, ticks, earliest: showing.since else min(time, 0), latest: too_late - 1 }
 }
 
 fn Stretch.then(self, next: Stretch) -> Stretch {

@@ -14,6 +14,17 @@ awk 'BEGIN { for (i = 1; i <= 1000; i++) print "miner", i, "at", i * 9 }' > mine
 timeout 60 "$PROGRAM" --summary drift miners > out
 test "$(grep -c ': shelters in 199 at 201745[67]$' out)" -eq 1000
 
+# In a shorter drift, every fifth miner sets off late.
+awk 'BEGIN {
+  for (i = 0; i < 400; i++) print "passage", i, i + 1
+  print "exit 0\nclose 0 1 at 0"
+  for (i = 1; i < 300; i++) print "passage", i, "r" i "\nclose", i, "r" i, "at", i * 410
+  for (i = 1; i <= 400; i++) print "miner", "m" i, "at", i, "from", (i % 5 ? 0 : i * 7)
+}' | "$PROGRAM" --summary > out
+test "$(grep -c ': shelters in 204 at 84067$' out)" -eq 160
+test "$(grep -c ': shelters in 204 at 84068$' out)" -eq 240
+grep -qxF 'Messages: 632432 sent, 6 lost, 0 duplicated.' out
+
 # Prints how many seconds of processor time a study takes, which other work hardly changes.
 seconds() (
   timeout 30 "$PROGRAM" --summary "$@" > out || exit 1
