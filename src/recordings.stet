@@ -29,9 +29,10 @@ pub spec fn Track.display(self, time: Int) -> Display {
 }
 
 // What a sign shows at the end of some tick, and the ticks of its last turn and its next, if any.
-pub data Showing { display: Display, since: Int?, until: Int? }
+pub data Showing { display: Display, since: Int?, until: Int?, turns_so_far: Size }
 
-pub fn Track.at(self, time: Int) -> Showing {
+// It's quickest if the sign has turned `near` times by then, or a few more.
+pub fn Track.at(self, time: Int, near: Size = 0) -> Showing {
   claim result.display == @display(time) and not (result.until is some(turn) and turn <= time)
   claim not (result.since is some(turn) and turn > time)
   claim every other: Int {
@@ -41,13 +42,26 @@ pub fn Track.at(self, time: Int) -> Showing {
     }
   }
 
-  past = @turns.partition_point(turn => turn.time <= time)
+  past = @turns_by(time, near)
   latest = @turns[..past].last()
   Showing {
     display: latest?.display else @first,
     since: latest?.time,
     until: @turns.get(past)?.time,
+    turns_so_far: past,
   }
+}
+
+fn Track.turns_by(self, time: Int, near: Size) -> Size {
+  claim result <= @turns.size and every at, turn in @turns { (turn.time <= time) == (at < result) }
+
+  if near == 0 or (near <= @turns.size and @turns[near - 1].time <= time) {
+    for past in near..near + 4 {
+      if past == @turns.size or @turns[past].time > time { return past }
+    }
+  }
+
+  @turns.partition_point(turn => turn.time <= time)
 }
 
 pub fn Track.turn_count(self) -> Int { @turns.size }

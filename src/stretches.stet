@@ -23,6 +23,7 @@ pub type Stretches {
   pub readonly recording: read Recording,
   ranks: List<Int>,
   known: List<Stretch?>,
+  bookmarks: List<Size>,                // where each sign's track was last read
   kept: List<SortedMap<Int, Stretch>>,  // for each junction, by `latest`
   kept_count: Int = 0,
   room: Int,           // the most that are kept at once
@@ -64,6 +65,7 @@ pub fn Stretches.new(recording: Recording, worth_keeping: Int = 32) -> Stretches
   Stretches {
     recording,
     known: List.filled(ranks.size, none),
+    bookmarks: List.filled(ranks.size, 0),
     kept: List.filled_by(ranks.size, _ => SortedMap.new()),
     room: recording.tracks.sum(track => 1 + track.turn_count()),
     worth_keeping,
@@ -86,7 +88,8 @@ pub fn Stretches.find(edit self, from: Junction, time: Int) -> Stretch? {
 
   @effort += 1
   effort_before = @effort
-  var stretch = try (@recall(from, time) else one_passage(@recording, from, time))
+  var stretch =
+    try (@recall(from, time) else one_passage(@recording, from, time, edit @bookmarks[from]))
   while @ranks[stretch.to] < @ranks[from] {
     invariant stretch.earliest <= time <= stretch.latest and stretch.is_real(@recording, from)
 
@@ -133,12 +136,13 @@ fn Stretches.keep(edit self, from: Junction, stretch: Stretch) {
 
 fn Stretch.covers(self, time: Int) -> Bool { @earliest <= time <= @latest }
 
-fn one_passage(recording: Recording, from: Junction, time: Int) -> Stretch? {
+fn one_passage(recording: Recording, from: Junction, time: Int, edit bookmark: Size) -> Stretch? {
   claim if result is some(found) {
     found.earliest <= time <= found.latest and found.is_real(recording, from)
   }
 
-  showing = recording.tracks[from].at(time)
+  showing = recording.tracks[from].at(time, bookmark)
+  bookmark = showing.turns_so_far
   :arrow(to) = showing.display else return none
   passage = Passage(from, to)
   ticks = recording.study.walking_time(passage)
