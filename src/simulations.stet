@@ -246,6 +246,11 @@ fn Simulation.close(edit self, closure: Closure) {
 fn Simulation.deliver(edit self, from: Junction, to: Junction, event: Event) -> Reaction? {
   proved require @network.could_send(from, to, event)
   claim tells_all(result, old @network, @network)
+  claim if @cables.faults.is_down(Passage(from, to), @agenda.now) {
+    Network.handle never called
+  } else {
+    Network.handle.calls.size == 1 and Network.handle(junction: to, event: event) called
+  }
 
   if not @cables.receive(Passage(from, to), @agenda.now) { return none }
   @react(to, event)
