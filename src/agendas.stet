@@ -106,8 +106,9 @@ pub fn Agenda.schedule_end_of_hold(edit self, time: Int, junction: Junction) {
   _ = @ends.put((time, junction), ())
 }
 
-// Removes the earliest task, and moves the clock on to its time.
-pub fn Agenda.next(edit self) -> Task? {
+// Removes the earliest task, and moves the clock on to its time. As a call, this made a run of many
+// repeats about 4% slower.
+pub inline fn Agenda.next(edit self) -> Task? {
   // Time never runs backward, and no task is made up or lost.
   claim @now >= old @now
   claim every task: Task { (old self).has(task) == (result == task or @has(task)) }
