@@ -1,13 +1,6 @@
 # Notes
 
 ## Open questions about the spec
-- **Should a sign hold an arrow that has become uphill?** The ticket for `hold` says that a sign
-  keeps its arrow until the hold ends. SPEC.md says that a sign points downhill, never into a passage
-  that it knows is closed, and that arrows don't circle once messages settle. A sign that held its
-  arrow into a dead end would leave a circle for the rest of the hold, and it can't tell when
-  messages have settled elsewhere. So SPEC.md wins, and such a hold is cut short (rule 11). The cost
-  is that a sign may still turn twice in one tick, however long the hold.
-
 - **Should a name that ends in another script's comma be refused?** Only `,` counts as a comma, since
   the ticket for names says not to guess at other slips. So `a，`, `a、` and `a،` are still names.
 

@@ -1371,6 +1371,35 @@ test "a later hold replaces an earlier one, and a turn as it ends counts as the 
   })
 }
 
+test "a hold can trap a miner who would have got out, and the verdict doesn't show it"
+    with scenarios {
+  study = """
+    passage s a b c d s
+    passage a c
+    exit s
+    close s a at 1
+    close c d at 6
+    miner m at a from 3
+
+    """
+  (hold, fate) = each((0, "out by s at 6"), (5, "shelters in a at 9 (could have been out at 6)"))
+  with_tool(() => {
+    run = run_command("", input: "{study}hold {hold}")
+    expect run.exit_code == 0 and run.stdout.contains("\nMiners\n  m: {fate}\n")
+    expect run.stdout.ends_with("is led to an exit, and every other one to shelter.\n")
+  })
+}
+
+test "a settled route can be many times the shortest" with scenarios {
+  drift = List.filled_by(100, at => "{at + 1}").join(" ")
+  study = "passage shaft a b c vent\npassage a {drift} shaft\nexit shaft vent\nclose shaft a at 1"
+  with_tool(() => {
+    run = run_command("--summary", input: study)
+    expect run.exit_code == 0
+    expect run.stdout.contains("100 passages to shaft (the shortest way out has 4)\n")
+  })
+}
+
 test "a hold of more than a billion ticks is refused" with scenarios {
   study = """
     passage shaft fork long1 long2 long3 ramp vent
