@@ -252,6 +252,12 @@ fn Simulation.deliver(edit self, from: Junction, to: Junction, event: Event) -> 
     Network.handle.calls.size == 1 and Network.handle(junction: to, event: event) called
   }
 
+  claim every near: Junction {
+    every far: Junction {
+      @network.knows_closed(near, far) == (old @network).knows_closed(near, far)
+    }
+  }
+
   if not @cables.receive(Passage(from, to), @agenda.now) { return none }
   @react(to, event)
 }
@@ -259,7 +265,13 @@ fn Simulation.deliver(edit self, from: Junction, to: Junction, event: Event) -> 
 fn Simulation.react(edit self, junction: Junction, event: Event) -> Reaction? {
   proved require @network.is_possible(junction, event)
   proved require if event is :closed(neighbor) { @closed.has(Passage(junction, neighbor)) }
-  claim if event is :closed(neighbor) { @network.knows_closed(junction, neighbor) }
+  claim every near: Junction {
+    every far: Junction {
+      @network.knows_closed(near, far)
+        == ((old @network).knows_closed(near, far) or (near == junction and event == :closed(far)))
+    }
+  }
+
   claim tells_all(result, old @network, @network)
 
   // A new arrow is held for just as long as the study says.
