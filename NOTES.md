@@ -1,8 +1,9 @@
 # Notes
 
 ## Open questions about the spec
-- **Should a name that ends in another script's comma be refused?** Only `,` counts as a comma, since
-  the ticket for names says not to guess at other slips. So `a，`, `a、` and `a،` are still names.
+- **Should a name that ends in another script's comma be refused?** Only `,` counts as a comma,
+  since the ticket for names says not to guess at other slips. So `a，`, `a、` and `a،` are still
+  names.
 
 ## Rules that must always hold
 1. A sign never points into a passage that it knows is closed.
@@ -39,11 +40,12 @@
 - Whether a held arrow is still downhill is judged after any raise that the same event causes.
 - Lines end with LF or CR LF. Any other break inside one, such as a lone CR, is refused, even in a
   comment.
-- A control character other than a tab, or a mark of text direction such as U+200F, is refused unless
-  it's in a comment. The message names the line's first, or its first break if it has one inside it.
+- A control character other than a tab, or a mark of text direction such as U+200F, is refused
+  unless it's in a comment. The message names the line's first, or its first break if it has one
+  inside it.
 - Any Unicode space separates words, and other invisible characters, such as a byte-order mark, are
-  dropped. An accent may be typed with its letter or after it. Otherwise names match exactly, in case
-  too.
+  dropped. An accent may be typed with its letter or after it. Otherwise names match exactly, in
+  case too.
 - Any Unicode space can come before a comment's `#`. An invisible character neither stands in for
   that space nor hides it.
 - A junction's name is judged once its invisible characters are dropped. A miner's is any word.
