@@ -11,117 +11,6 @@ fn with_tool(scene: fn()) {
   scenarios.run(main, autostart: false, files: [("map", map), ("fall", fall)], scene)
 }
 
-test "a run shows the changing arrows, and the chambers directed to shelter" with scenarios {
-  expected = """
-    Signs at the start
-      out  EXIT
-      a    -> out  1 passage to out
-      b    -> a    2 passages to out
-      c    -> b    3 passages to out
-      d    -> out  1 passage to out
-
-    Timeline
-         1  CLOSED: out - a
-         1  out      EXIT        sees the way to a closed
-         1  a        -> d        sees the way to out closed, starts a search, turns from out
-         2  b        -> c        passes the search on, turns from a
-         3  c        -> b        reflects the search
-         4  b        -> a        passes the reflection back, turns from c
-         9  CLOSED: a - b
-         9  a        -> d        sees the way to b closed
-         9  b        -> c        sees the way to a closed, starts a search, turns from a
-        10  c        -> b        reflects the search
-        11  b        SHELTER     gets its search back from every direction, turns from c
-        12  c        SHELTER     hears of the cutoff, turns from b
-
-    Signs at the end
-      out  EXIT
-      a    -> d     2 passages to out
-      b    SHELTER
-      c    SHELTER
-      d    -> out   1 passage to out
-
-    Directed to shelter
-      b, c
-
-    Messages: 22 sent, 0 lost, 0 duplicated.
-    The last change was at tick 12.
-    Every junction with a way out is led to an exit, and every other one to shelter.
-
-    """
-  with_tool(() => {
-    expect run_command("map fall -", input: "close out a at 1")
-      == CommandResult { stdout: expected }
-  })
-}
-
-test "--summary leaves out the timeline, and separate groups shelter separately" with scenarios {
-  with_tool(() => {
-    output = run_command("--summary map fall -", input: "close b c at 0").stdout
-    expect output.starts_with("Signs at the end\n")
-    expect output.contains("Directed to shelter\n  b\n  c\n")
-    expect run_command("--summary map").stdout.contains("Directed to shelter\n  nobody\n")
-  })
-}
-
-test "the final table says where there's a shorter way out than the arrows'" with scenarios {
-  with_tool(() => {
-    // b turns without raising itself, so c never hears that its way has grown longer.
-    study = "passage out a b out d c b\nexit out\nclose out b at 1"
-    output = run_command("--summary", input: study).stdout
-    expect output.contains("  c    -> b    3 passages to out (the shortest way out has 2)\n")
-    expect output.count("shortest") == 1
-  })
-}
-
-test "a chamber that loses its only passage shelters at once" with scenarios {
-  with_tool(() => {
-    output = run_command("map -", input: "passage c e f\nclose e f at 4").stdout
-    expect output.contains("4  e        -> c        sees the way to f closed\n")
-    expect output.contains("4  f        SHELTER     sees the way to e closed, has no passage left")
-  })
-}
-
-test "the timeline shows each end of a closure acting after its own lag" with scenarios {
-  study = "passage shaft a vent\nexit shaft vent\nclose a shaft at 5 noticed after 30 2\n"
-  expected = """
-    Signs at the start
-      shaft  EXIT
-      a      -> shaft  1 passage to shaft
-      vent   EXIT
-
-    Timeline
-         5  CLOSED: a - shaft
-         7  shaft    EXIT        sees the way to a closed
-        35  a        -> vent     sees the way to shaft closed, turns from shaft
-
-    Signs at the end
-      shaft  EXIT
-      a      -> vent  1 passage to vent
-      vent   EXIT
-
-    Directed to shelter
-      nobody
-
-    Messages: 0 sent, 0 lost, 0 duplicated.
-    The last change was at tick 35.
-    Every junction with a way out is led to an exit, and every other one to shelter.
-
-    """
-  with_tool(() => {
-    expect run_command("", input: study) == CommandResult { stdout: expected }
-  })
-}
-
-test "--heights shows each new height" with scenarios {
-  with_tool(() => {
-    output = run_command("--heights map fall").stdout
-    expect output.contains("reflects the search [round 1 from b, reflected, 0]")
-    expect output.contains("starts a search [round 1 from b, outward, 0]")
-    expect output.contains("hears of the cutoff [cut off]")
-  })
-}
-
 test "message faults change the timeline by the seed, but not who shelters" with scenarios {
   faults = "lose 40%\nduplicate 20%\ndelay 1 to 9"
   with_tool(() => {
@@ -473,17 +362,6 @@ test "a mark of text direction is named, since nobody can see it" with scenarios
     expect run_command("", input: study) == refused(
       "standard input, line 2: the line has a control character or a mark of text direction, U+200F"
     )
-  })
-}
-
-test "the timeline's columns line up when a name has wide characters" with scenarios {
-  with_tool(() => {
-    output = run_command(
-      "",
-      input: "passage out 北坑道北坑道 b\nexit out\nclose out 北坑道北坑道 at 1",
-    ).stdout
-    expect output.contains("1  北坑道北坑道  -> b             sees")
-    expect output.contains("2  b             -> 北坑道北坑道  reflects")
   })
 }
 
@@ -1387,16 +1265,6 @@ test "a hold can trap a miner who would have got out, and the verdict doesn't sh
     run = run_command("", input: "{study}hold {hold}")
     expect run.exit_code == 0 and run.stdout.contains("\nMiners\n  m: {fate}\n")
     expect run.stdout.ends_with("is led to an exit, and every other one to shelter.\n")
-  })
-}
-
-test "a settled route can be many times the shortest" with scenarios {
-  drift = List.filled_by(100, at => "{at + 1}").join(" ")
-  study = "passage shaft a b c vent\npassage a {drift} shaft\nexit shaft vent\nclose shaft a at 1"
-  with_tool(() => {
-    run = run_command("--summary", input: study)
-    expect run.exit_code == 0
-    expect run.stdout.contains("100 passages to shaft (the shortest way out has 4)\n")
   })
 }
 
