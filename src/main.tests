@@ -199,172 +199,6 @@ test "the summary and the exit code agree with a model, when cables are dead" (s
   })
 }
 
-fn refused(message: Str) -> CommandResult {
-  CommandResult { exit_code: 2, stderr: "arrows: {message}\n" }
-}
-
-test "bad input is refused before anything is printed" with scenarios {
-  with_tool(() => {
-    expect run_command("x") == refused("\"x\": no such file or folder")
-    expect run_command("fall map") == refused("fall, line 1: no passage so far leads to a")
-    expect run_command("", input: "\nexit")
-      == refused("standard input, line 2: expected: exit A [B ...]")
-    expect run_command("", input: "passage a b") == refused("the map has no exit")
-  })
-}
-
-test "closures aren't lost in a comment, in a file whose lines end with CR alone" with scenarios {
-  with_tool(() => {
-    expect run_command("--summary map -", input: "# Roof falls\rclose a b at 9\r")
-      == refused("standard input, line 1: a line has to end with LF or CR LF, and not with U+000D")
-  })
-}
-
-const joined_comment =
-  "a word can't contain #; put a space before a comment, or choose another name"
-
-test "numbered rooms aren't joined into one, by a # that cuts their names short" with scenarios {
-  rooms = """
-    passage shaft ramp
-    passage ramp room#1
-    passage vent room#2
-    exit shaft vent
-    close shaft ramp at 5
-
-    """
-  with_tool(() => {
-    scenarios.write_file("map.txt", rooms)
-    expect run_command("map.txt") == refused("map.txt, line 2: {joined_comment}")
-    expect run_command(
-      "",
-      input: "passage shaft a b\nexit shaft\nclose shaft a at 5# a roof fall\n",
-    ) == refused("standard input, line 3: {joined_comment}")
-    expect run_command("", input: "passage shaft ramp room\u{200B}#1\nexit shaft\n")
-      == refused("standard input, line 1: {joined_comment}")
-  })
-}
-
-test "a comment starts a line or follows a space, and may have more #s in it" with scenarios {
-  study = """
-    \u{FEFF}# room#1 is now room-1
-      ## the map
-    passage shaft ramp room-1 #was room#1
-    exit shaft\t# the only one
-    close ramp room-1 at 5\u{A0}# a roof fall
-
-    """
-  expected = """
-    Signs at the start
-      shaft   EXIT
-      ramp    -> shaft  1 passage to shaft
-      room-1  -> ramp   2 passages to shaft
-
-    Timeline
-         5  CLOSED: ramp - room-1
-         5  ramp     -> shaft    sees the way to room-1 closed
-         5  room-1   SHELTER     sees the way to ramp closed, has no passage left, turns from ramp
-
-    Signs at the end
-      shaft   EXIT
-      ramp    -> shaft  1 passage to shaft
-      room-1  SHELTER
-
-    Directed to shelter
-      room-1
-
-    Messages: 0 sent, 0 lost, 0 duplicated.
-    The last change was at tick 5.
-    Every junction with a way out is led to an exit, and every other one to shelter.
-
-    """
-  with_tool(() => {
-    expect run_command("", input: study) == CommandResult { stdout: expected }
-  })
-}
-
-test "a slip in a passage line doesn't become a junction" with scenarios {
-  slashes = """
-    passage shaft ramp room1 // old
-    passage vent room2 // new
-    exit shaft vent
-    close shaft ramp at 5
-    """
-  wide_hash = "passage shaft ramp room1\npassage vent room2 ＃ new\nexit shaft vent"
-  (study, message) = each(
-    (slashes, `line 1: a junction can't be named "//", which has no letter or numeral`),
-    (wide_hash, `line 2: a junction can't be named "＃", which has no letter or numeral`),
-    (
-      "passage shaft - a\nexit shaft",
-      `line 1: a junction can't be named "-", which has no letter or numeral`,
-    ),
-    (
-      "passage shaft east, west\npassage east vent\nexit shaft vent",
-      `line 1: a junction can't be named "east,", which ends in a comma`,
-    ),
-    (
-      "passage shaft nobody\nexit shaft\nclose shaft nobody at 5",
-      `line 1: a junction can't be named "nobody", which the report says when no one shelters`,
-    ),
-  )
-  with_tool(() => {
-    expect run_command("", input: study) == refused("standard input, {message}")
-  })
-}
-
-test "other odd names are still junctions, and a miner's name is still any word" with scenarios {
-  study = """
-    passage shaft -300 3,4 A' Nobody  # not // a, name
-    passage -300 坑道 ②
-    exit shaft
-    close 3,4 A' at 2
-    miner nobody at ②
-    miner ? at Nobody
-    """
-  expected = """
-    Signs at the end
-      shaft   EXIT
-      -300    -> shaft  1 passage to shaft
-      3,4     -> -300   2 passages to shaft
-      A'      SHELTER
-      Nobody  SHELTER
-      坑道    -> -300   2 passages to shaft
-      ②       -> 坑道   3 passages to shaft
-
-    Directed to shelter
-      A', Nobody
-
-    Miners
-      nobody: out by shaft at 3
-      ?: shelters in A' at 5
-      1 of 2 out, the last at 3.
-
-    Messages: 8 sent, 0 lost, 0 duplicated.
-    The last change was at tick 5.
-    Every junction with a way out is led to an exit, and every other one to shelter.
-
-    """
-  with_tool(() => {
-    expect run_command("--summary", input: study) == CommandResult { stdout: expected }
-  })
-}
-
-test "a name that looks the same on two lines doesn't split the map" with scenarios {
-  twin = each("Süd\u{A0}", "Süd\u{200B}", "Su\u{308}d")
-  with_tool(() => {
-    output = run_command("--summary", input: "passage out Süd\npassage {twin} b\nexit out").stdout
-    expect output.contains("Directed to shelter\n  nobody\n")
-  })
-}
-
-test "a mark of text direction is named, since nobody can see it" with scenarios {
-  study = "passage shaft ramp\npassage ramp \u{200F}חדר\u{200E}\nexit shaft\n"
-  with_tool(() => {
-    expect run_command("", input: study) == refused(
-      "standard input, line 2: the line has a control character or a mark of text direction, U+200F"
-    )
-  })
-}
-
 test "miners who circle for a billion ticks get out when the jam ends" with scenarios {
   study = """
     passage shaft a b c d vent
@@ -401,20 +235,6 @@ test "miners who circle for a billion ticks get out when the jam ends" with scen
     """
   with_tool(() => {
     expect run_command("--summary", input: study) == CommandResult { stdout: expected }
-  })
-}
-
-test "a second miner of one name is refused, and so is a passage that takes no time"
-    with scenarios {
-  mine = "passage shaft a b\nexit shaft\n"
-  with_tool(() => {
-    expect run_command("", input: "{mine}miner driller at a\nminer driller at b from 5\n")
-      == refused("standard input, line 4: there's already a miner named driller")
-
-    scenarios.write_file("mine.txt", "{mine}miner driller at b\n")
-    scenarios.write_file("times.txt", "walk shaft a 0\n")
-    expect run_command("mine.txt times.txt")
-      == refused("times.txt, line 1: expected a whole number from 1 to 1000000000, and not 0")
   })
 }
 
@@ -1265,22 +1085,6 @@ test "a hold can trap a miner who would have got out, and the verdict doesn't sh
     run = run_command("", input: "{study}hold {hold}")
     expect run.exit_code == 0 and run.stdout.contains("\nMiners\n  m: {fate}\n")
     expect run.stdout.ends_with("is led to an exit, and every other one to shelter.\n")
-  })
-}
-
-test "a hold of more than a billion ticks is refused" with scenarios {
-  study = """
-    passage shaft fork long1 long2 long3 ramp vent
-    passage fork drift incline vent
-    exit shaft vent
-    close shaft fork at 10
-    hold 1000000001
-
-    """
-  with_tool(() => {
-    expect run_command("", input: study) == refused(
-      "standard input, line 5: expected a whole number from 0 to 1000000000, and not 1000000001"
-    )
   })
 }
 

@@ -23,3 +23,11 @@ pub fn report(arguments: Str = "", input: Str = "", files: [(Str, [u8])] = []) -
   expect run.exit_code == 0 and run.stderr == ""
   run.stdout
 }
+
+// The one line of complaint from a run that has to be refused before anything is printed.
+pub fn refusal(arguments: Str = "", input: Str = "", files: [(Str, [u8])] = []) -> Text {
+  run = arrows(arguments, input, files)
+  message = run.stderr.trim_prefix("arrows: ").trim_suffix("\n")
+  expect run == CommandResult { exit_code: 2, stderr: "arrows: {message}\n" }
+  message
+}
