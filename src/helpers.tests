@@ -26,6 +26,39 @@ pub fn study_of(text: Str) -> Study {
   study
 }
 
+// Writes out a study whose junctions are named by their numbers.
+pub fn text_of(study: Study) -> Text {
+  faults = study.faults
+  var text = "lose {faults.loss}\nduplicate {faults.duplication}\n"
+  text.add("delay {faults.delay.shortest} to {faults.delay.longest}\n")
+  for passage in study.mine.passages { text.add("passage {passage.low} {passage.high}\n") }
+  for place in study.mine.places {
+    if place.is_exit { text.add("exit {place.name}\n") }
+  }
+
+  for _, closure in study.closures {
+    text.add("close {closure.first.junction} {closure.second.junction} at {closure.time}")
+    text.add(" noticed after {closure.first.lag} {closure.second.lag}\n")
+  }
+
+  for passage, outages in faults.outages {
+    for outage in outages {
+      until = outage.end.map(end => " until {end}") else ""
+      text.add("jam {passage.low} {passage.high} from {outage.start}{until}\n")
+    }
+  }
+
+  for name, start in study.miners {
+    text.add("miner {name} at {start.junction} from {start.time}\n")
+  }
+
+  for passage, time in study.own_walking_times {
+    text.add("walk {passage.high} {passage.low} {time}\n")
+  }
+
+  text + "walk {study.usual_walking_time}\nhold {study.hold}\n"
+}
+
 // A drift loses its only exit. Its side rooms then fall in one by one, and each starts a new
 // search.
 pub fn cut_off_drift(length: Int, rooms: Int, interval: Int) -> Text {

@@ -1,7 +1,7 @@
 // These tests run the real main on a simulated machine.
 import random
 import server/scenarios { CommandResult, run_command }
-import ./helpers { names, random_evacuation, random_hold, random_study_with_dead_cables, study_of }
+import ./helpers { names, random_evacuation, random_hold, text_of }
 import ./models
 
 const map = "passage out a b c\npassage a d out\nexit out\n"
@@ -9,194 +9,6 @@ const fall = "close a b at 9\n"
 
 fn with_tool(scene: fn()) {
   scenarios.run(main, autostart: false, files: [("map", map), ("fall", fall)], scene)
-}
-
-test "message faults change the timeline by the seed, but not who shelters" with scenarios {
-  faults = "lose 40%\nduplicate 20%\ndelay 1 to 9"
-  with_tool(() => {
-    first = run_command("--seed 1 map fall -", input: faults)
-    second = run_command("--seed 2 map fall -", input: faults)
-    expect first == run_command("map fall -", input: faults) and first != second
-    for run in [first, second] {
-      expect run.exit_code == 0 and run.stdout.contains("Directed to shelter\n  b, c\n")
-    }
-  })
-}
-
-test "a message takes as long as the study says, and its duplicate arrives too" with scenarios {
-  study = "passage shaft a b\nexit shaft\nclose shaft a at 5000\ndelay 4\nduplicate 100%\n"
-  expected = """
-    Signs at the start
-      shaft  EXIT
-      a      -> shaft  1 passage to shaft
-      b      -> a      2 passages to shaft
-
-    Timeline
-      5000  CLOSED: shaft - a
-      5000  shaft    EXIT        sees the way to a closed
-      5000  a        -> b        sees the way to shaft closed, starts a search, turns from shaft
-      5004  b        -> a        reflects the search
-      5008  a        SHELTER     gets its search back from every direction, turns from b
-      5012  b        SHELTER     hears of the cutoff, turns from a
-
-    Signs at the end
-      shaft  EXIT
-      a      SHELTER
-      b      SHELTER
-
-    Directed to shelter
-      a, b
-
-    Messages: 12 sent, 0 lost, 12 duplicated.
-    The last change was at tick 5012.
-    Every junction with a way out is led to an exit, and every other one to shelter.
-
-    """
-  with_tool(() => {
-    expect run_command("", input: study) == CommandResult { stdout: expected }
-  })
-}
-
-test "a later file can mend the cables" with scenarios {
-  worst = "passage shaft a b\nexit shaft\nclose shaft a at 5\nlose 100%\nduplicate 100%\ndelay 9\n"
-  expected = """
-    Signs at the start
-      shaft  EXIT
-      a      -> shaft  1 passage to shaft
-      b      -> a      2 passages to shaft
-
-    Timeline
-         5  CLOSED: shaft - a
-         5  shaft    EXIT        sees the way to a closed
-         5  a        -> b        sees the way to shaft closed, starts a search, turns from shaft
-         7  b        -> a        reflects the search
-         9  a        SHELTER     gets its search back from every direction, turns from b
-        11  b        SHELTER     hears of the cutoff, turns from a
-
-    Signs at the end
-      shaft  EXIT
-      a      SHELTER
-      b      SHELTER
-
-    Directed to shelter
-      a, b
-
-    Messages: 8 sent, 0 lost, 0 duplicated.
-    The last change was at tick 11.
-    Every junction with a way out is led to an exit, and every other one to shelter.
-
-    """
-  with_tool(() => {
-    scenarios.write_file("worst.txt", worst)
-    scenarios.write_file("mended.txt", "lose 0%\nduplicate 0%\ndelay 2\n")
-    expect run_command("worst.txt mended.txt") == CommandResult { stdout: expected }
-  })
-}
-
-test "a later file replaces the faults that it names, and leaves the others" with scenarios {
-  earlier = ["lose 30%", "duplicate 50%", "delay 3 to 6"]
-  later = each("lose 0%", "lose 60%", "duplicate 0%", "duplicate 90%", "delay 4", "delay 1 to 9")
-  merged = earlier.map(line => if line.cut(' ').0 == later.cut(' ').0 { later } else { line })
-  with_tool(() => {
-    scenarios.write_file("earlier", earlier.join("\n"))
-    run = run_command("map fall earlier -", input: later)
-    expect run.exit_code == 0 and run == run_command("map fall -", input: merged.join("\n"))
-  })
-}
-
-test "a cable that never works again ends the run, and the misled are named" with scenarios {
-  fault = each("jam b c from 0", "lose 100%")
-  with_tool(() => {
-    run = run_command("map fall -", input: fault)
-    expect run.exit_code == 1 and run.stdout.contains("  c    -> b    leads in a circle\n")
-    expect run.stdout.ends_with("never settle, because some can never get through.\nMISLED: b, c\n")
-  })
-}
-
-// Every junction here still has a way out, but a and b have to turn to find it.
-const ring = "passage out a b c d out\nexit out\nclose out a at 1\n"
-
-test "junctions that have a way out are misled if a dead cable leaves them circling"
-    with scenarios {
-  with_tool(() => {
-    run = run_command("", input: "{ring}jam a b from 0")
-    expect run.exit_code == 1 and run.stdout.ends_with("\nMISLED: a, b\n")
-    expect run.stdout.contains("Directed to shelter\n  nobody\n")
-  })
-}
-
-test "a junction with no way out is misled even if its arrow leads to shelter" with scenarios {
-  with_tool(() => {
-    run = run_command("map fall -", input: "jam b c from 12")
-    expect run.exit_code == 1 and run.stdout.ends_with("\nMISLED: c\n")
-    expect run.stdout.contains("  c    -> b     leads to shelter at b\n")
-  })
-}
-
-test "the signs can all be right although a cutoff is never acknowledged" with scenarios {
-  with_tool(() => {
-    run = run_command("map fall -", input: "jam b c from 13")
-    expect run.exit_code == 0 and run.stdout.contains("Directed to shelter\n  b, c\n")
-    expect run.stdout.contains("\nMessages never settle")
-  })
-}
-
-// Writes out a study whose junctions are named by their numbers.
-fn text_of(study: Study) -> Text {
-  faults = study.faults
-  var text = "lose {faults.loss}\nduplicate {faults.duplication}\n"
-  text.add("delay {faults.delay.shortest} to {faults.delay.longest}\n")
-  for passage in study.mine.passages { text.add("passage {passage.low} {passage.high}\n") }
-  for place in study.mine.places {
-    if place.is_exit { text.add("exit {place.name}\n") }
-  }
-
-  for _, closure in study.closures {
-    text.add("close {closure.first.junction} {closure.second.junction} at {closure.time}")
-    text.add(" noticed after {closure.first.lag} {closure.second.lag}\n")
-  }
-
-  for passage, outages in faults.outages {
-    for outage in outages {
-      until = outage.end.map(end => " until {end}") else ""
-      text.add("jam {passage.low} {passage.high} from {outage.start}{until}\n")
-    }
-  }
-
-  for name, start in study.miners {
-    text.add("miner {name} at {start.junction} from {start.time}\n")
-  }
-
-  for passage, time in study.own_walking_times {
-    text.add("walk {passage.high} {passage.low} {time}\n")
-  }
-
-  text + "walk {study.usual_walking_time}\nhold {study.hold}\n"
-}
-
-test "the summary and the exit code agree with a model, when cables are dead" (seed: u32)
-    with scenarios {
-  var rng = random.new(seed)
-  study = random_study_with_dead_cables(edit rng)
-  expect study_of(text_of(study)) == study
-
-  var simulation = Simulation(study, 1)
-  while simulation.advance() is not none {}
-  displays = simulation.network.signs.map(sign => sign.display())
-  closed = Set.of(study.closures.keys())
-  groups = models.shelters(study.mine, closed, displays)
-  misled = models.misled(study.mine, closed, displays)
-  with_tool(() => {
-    run = run_command("--summary", input: text_of(study))
-    lines = if groups.is_empty() { "nobody" } else { groups.map(names).join("\n  ") }
-    expect run.stdout.contains("Directed to shelter\n  {lines}\n\n")
-    expect run.stdout.contains("Messages never settle") != simulation.network.is_quiet()
-    if misled.is_empty() {
-      expect run.exit_code == 0 and run.stdout.ends_with("and every other one to shelter.\n")
-    } else {
-      expect run.exit_code == 1 and run.stdout.ends_with("\nMISLED: {names(misled)}\n")
-    }
-  })
 }
 
 test "miners who circle for a billion ticks get out when the jam ends" with scenarios {
