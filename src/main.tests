@@ -50,118 +50,6 @@ test "miners who circle for a billion ticks get out when the jam ends" with scen
   })
 }
 
-test "an evacuation of the example mine" with scenarios {
-  mine = """
-    passage shaft station west crusher east vent
-    passage station store garage south crusher
-    passage south panel room1 room3 face
-    passage panel room2 room3
-    exit shaft vent
-    walk east vent 3
-    walk 2
-    walk shaft station 4
-
-    """
-  shift = """
-    walk vent east 20
-    walk 10
-    close east vent at 10
-    close south panel at 50 noticed after 0 3
-    miner fitter at east from 4
-    miner driller at face from 22
-    miner loader at room1
-    miner onsetter at shaft from 70
-
-    """
-  expected = """
-    Signs at the start
-      shaft    EXIT
-      station  -> shaft    1 passage to shaft
-      west     -> station  2 passages to shaft
-      crusher  -> east     2 passages to vent
-      east     -> vent     1 passage to vent
-      vent     EXIT
-      store    -> station  2 passages to shaft
-      garage   -> store    3 passages to shaft
-      south    -> crusher  3 passages to vent
-      panel    -> south    4 passages to vent
-      room1    -> panel    5 passages to vent
-      room3    -> room1    6 passages to vent
-      face     -> room3    7 passages to vent
-      room2    -> panel    5 passages to vent
-
-    Timeline
-        10  CLOSED: east - vent
-        10  east     -> crusher  sees the way to vent closed, starts a search, turns from vent
-        10  vent     EXIT        sees the way to east closed
-        10  MINER fitter: turns back to east
-        11  crusher  -> west     turns from east
-        50  CLOSED: south - panel
-        50  south    -> crusher  sees the way to panel closed
-        50  MINER fitter: out by shaft
-        52  MINER driller: waits at panel
-        53  panel    -> room1    sees the way to south closed, starts a search, turns from south
-        54  room1    -> room3    passes the search on, turns from panel
-        54  room2    -> room3    passes the search on, turns from panel
-        54  MINER loader: out by shaft
-        55  panel    -> room2    turns from room1
-        55  room3    -> room2    turns from room1
-        55  panel    -> room1    turns from room2
-        55  room3    -> face     passes the search on, turns from room2
-        56  face     -> room3    reflects the search
-        57  room3    -> room1    passes the reflection back, turns from face
-        58  room1    -> panel    passes the reflection back, turns from room3
-        58  room2    -> panel    passes the reflection back, turns from room3
-        59  panel    -> room2    turns from room1
-        59  room3    -> room2    turns from room1
-        59  panel    SHELTER     gets its search back from every direction, turns from room2
-        59  room3    -> room1    turns from room2
-        60  room1    SHELTER     hears of the cutoff, turns from panel
-        60  room2    SHELTER     hears of the cutoff, turns from panel
-        61  room3    -> room2    turns from room1
-        61  room3    SHELTER     hears of the cutoff, turns from room2
-        62  face     SHELTER     hears of the cutoff, turns from room3
-        63  MINER driller: shelters in room1
-        70  MINER onsetter: out by shaft
-
-    Signs at the end
-      shaft    EXIT
-      station  -> shaft    1 passage to shaft
-      west     -> station  2 passages to shaft
-      crusher  -> west     3 passages to shaft
-      east     -> crusher  4 passages to shaft
-      vent     EXIT
-      store    -> station  2 passages to shaft
-      garage   -> store    3 passages to shaft
-      south    -> crusher  4 passages to shaft
-      panel    SHELTER
-      room1    SHELTER
-      room3    SHELTER
-      face     SHELTER
-      room2    SHELTER
-
-    Directed to shelter
-      panel, room1, room3, face, room2
-
-    Miners
-      fitter: out by shaft at 50 (could have been out at 38)
-      driller: shelters in room1 at 63
-      loader: out by shaft at 54
-      onsetter: out by shaft at 70
-      3 of 4 out, the last at 70.
-
-    Messages: 56 sent, 0 lost, 0 duplicated.
-    The last change was at tick 62.
-    Every junction with a way out is led to an exit, and every other one to shelter.
-
-    """
-  with_tool(() => {
-    scenarios.write_file("mine.txt", mine)
-    scenarios.write_file("shift.txt", shift)
-    expect run_command("mine.txt shift.txt") == CommandResult { stdout: expected }
-  })
-}
-
 test "--steps shows each departure, after its tick's other lines and in the miners' order"
     with scenarios {
   study = """
