@@ -1,6 +1,7 @@
 // Slow and obvious answers about a mine, to check the real ones against. These read the mine's set
 // of passages, where the program reads each junction's neighbors, and call none of its searches.
 import ./heights { Junction }
+import ./helpers { names }
 import ./journeys { Journey }
 import ./miners { Action, Step }
 import ./mines { Mine, Passage }
@@ -166,4 +167,43 @@ pub fn soonest(study: Study, start: Start) -> Int? {
 
     could_be.push(next)
   }
+}
+
+// The miners' lines of the timeline with --steps, and their section of the report.
+pub fn evacuation(study: Study, seed: Int) -> (List<Text>, Text) {
+  ticks = displays_by_tick(study, seed)
+  var lines = List<Text>(), section = "Miners\n", out = 0, latest = 0
+  for name, start in study.miners {
+    (Journey { fate, last, .. }, steps) = journey(study, ticks, start)
+    for step in steps {
+      lines.push(
+        "{step.time}".pad_start(6) + "  MINER {name}: " + match step.action {
+          :leave(to) => "leaves {step.junction} for {to}"
+          :turn_back(_) => "turns back to {step.junction}"
+          :wait => "waits at {step.junction}"
+          :get_out => "out by {step.junction}"
+          :shelter => "shelters in {step.junction}"
+        }
+      )
+    }
+
+    section.add(match fate {
+      :out => "  {name}: out by {last.junction} at {last.time}"
+      :shelter => "  {name}: shelters in {last.junction} at {last.time}"
+      :circling(circle) => "  {name}: CIRCLING {names(circle)}"
+    })
+
+    if soonest(study, start) is some(time) and (fate is not :out or time < last.time) {
+      section.add(" (could have been out at {time})")
+    }
+
+    section.add("\n")
+    if fate is :out {
+      out += 1
+      latest = max(latest, last.time)
+    }
+  }
+
+  ending = if out == 0 { "" } else { ", the last at {latest}" }
+  (lines, "{section}  {out} of {study.miners.size} out{ending}.")
 }
