@@ -1,13 +1,37 @@
-// These tests run the real main on a simulated machine.
+// Signs that hold a new arrow for a while.
 import random
-import server/scenarios { CommandResult, run_command }
-import ./helpers { random_evacuation, random_hold, text_of }
+import server/scenarios
+import /src/helpers { random_evacuation, random_hold, text_of }
+import ./command { arrows, report }
 
-const map = "passage out a b c\npassage a d out\nexit out\n"
-const fall = "close a b at 9\n"
+// All of a report that a hold mustn't change: every line but the miners', the turns and the last
+// change, with the timeline's arrows left out.
+fn without_turns(report: Str) -> List<Text> {
+  var sections = report.split_text("\n\n").filter(part => not part.starts_with("Miners"))
+  timeline = sections.remove(1).lines().filter_map(line => {
+    var words = line.cut_text("turns from").0.trim().trim_suffix(",").words().list()
+    if words.get(1) == "MINER" { return none }
+    if words.get(2) == "->" {
+      if words.size == 4 { return none }
+      words.remove(3)
+    }
 
-fn with_tool(scene: fn()) {
-  scenarios.run(main, autostart: false, files: [("map", map), ("fall", fall)], scene)
+    words.join(" ")
+  })
+
+  rest = sections.join("\n").lines().map(line => "{line}")
+  timeline + rest.filter(line => not line.starts_with("The last change"))
+}
+
+test "a hold changes no height, message, final sign or exit code" (seed: u32) with scenarios {
+  var rng = random.new(seed)
+  study = text_of(random_evacuation(edit rng))
+  plain = arrows("--heights --seed {seed}", input: "{study}hold 0")
+  for hold in [random_hold(edit rng), 1_000_000_000] {
+    held = arrows("--heights --seed {seed}", input: "{study}hold {hold}")
+    expect held.exit_code == plain.exit_code
+    expect without_turns(held.stdout) == without_turns(plain.stdout)
+  }
 }
 
 test "a hold adds no line if no sign would have turned during it" with scenarios {
@@ -51,9 +75,7 @@ test "a hold adds no line if no sign would have turned during it" with scenarios
     Every junction with a way out is led to an exit, and every other one to shelter.
 
     """
-  with_tool(() => {
-    expect run_command("", input: study) == CommandResult { stdout: expected }
-  })
+  expect report(input: study) == expected
 }
 
 test "a hold ends before miners act, and one who leaves sooner goes the long way" with scenarios {
@@ -123,9 +145,7 @@ test "a hold ends before miners act, and one who leaves sooner goes the long way
     Every junction with a way out is led to an exit, and every other one to shelter.
 
     """
-  with_tool(() => {
-    expect run_command("--steps", input: study) == CommandResult { stdout: expected }
-  })
+  expect report("--steps", input: study) == expected
 }
 
 test "a sign that's holding still raises itself, and its hold ends after that tick's messages"
@@ -178,9 +198,7 @@ test "a sign that's holding still raises itself, and its hold ends after that ti
     Every junction with a way out is led to an exit, and every other one to shelter.
 
     """
-  with_tool(() => {
-    expect run_command("--heights", input: study) == CommandResult { stdout: expected }
-  })
+  expect report("--heights", input: study) == expected
 }
 
 test "SHELTER isn't held back" with scenarios {
@@ -233,9 +251,7 @@ test "SHELTER isn't held back" with scenarios {
     Every junction with a way out is led to an exit, and every other one to shelter.
 
     """
-  with_tool(() => {
-    expect run_command("", input: study) == CommandResult { stdout: expected }
-  })
+  expect report(input: study) == expected
 }
 
 test "a turn as a hold ends starts a new hold, and a hold with no turn leaves the sign free"
@@ -307,9 +323,7 @@ test "a turn as a hold ends starts a new hold, and a hold with no turn leaves th
     Every junction with a way out is led to an exit, and every other one to shelter.
 
     """
-  with_tool(() => {
-    expect run_command("", input: study) == CommandResult { stdout: expected }
-  })
+  expect report(input: study) == expected
 }
 
 test "holds that end in the same tick go in the map's order" with scenarios {
@@ -375,9 +389,7 @@ test "holds that end in the same tick go in the map's order" with scenarios {
     Every junction with a way out is led to an exit, and every other one to shelter.
 
     """
-  with_tool(() => {
-    expect run_command("", input: study) == CommandResult { stdout: expected }
-  })
+  expect report(input: study) == expected
 }
 
 test "a later hold replaces an earlier one, and a turn as it ends counts as the last change"
@@ -420,10 +432,7 @@ test "a later hold replaces an earlier one, and a turn as it ends counts as the 
     Every junction with a way out is led to an exit, and every other one to shelter.
 
     """
-  with_tool(() => {
-    scenarios.write_file("mine.txt", mine)
-    expect run_command("mine.txt - --summary", input: study) == CommandResult { stdout: expected }
-  })
+  expect report("mine.txt - --summary", input: study, files: [("mine.txt", mine)]) == expected
 }
 
 test "a hold can trap a miner who would have got out, and the verdict doesn't show it"
@@ -438,41 +447,7 @@ test "a hold can trap a miner who would have got out, and the verdict doesn't sh
 
     """
   (hold, fate) = each((0, "out by s at 6"), (5, "shelters in a at 9 (could have been out at 6)"))
-  with_tool(() => {
-    run = run_command("", input: "{study}hold {hold}")
-    expect run.exit_code == 0 and run.stdout.contains("\nMiners\n  m: {fate}\n")
-    expect run.stdout.ends_with("is led to an exit, and every other one to shelter.\n")
-  })
-}
-
-// All of a report that a hold mustn't change: every line but the miners', the turns and the last
-// change, with the timeline's arrows left out.
-fn without_turns(report: Str) -> List<Text> {
-  var sections = report.split_text("\n\n").filter(part => not part.starts_with("Miners"))
-  timeline = sections.remove(1).lines().filter_map(line => {
-    var words = line.cut_text("turns from").0.trim().trim_suffix(",").words().list()
-    if words.get(1) == "MINER" { return none }
-    if words.get(2) == "->" {
-      if words.size == 4 { return none }
-      words.remove(3)
-    }
-
-    words.join(" ")
-  })
-
-  rest = sections.join("\n").lines().map(line => "{line}")
-  timeline + rest.filter(line => not line.starts_with("The last change"))
-}
-
-test "a hold changes no height, message, final sign or exit code" (seed: u32) with scenarios {
-  var rng = random.new(seed)
-  study = text_of(random_evacuation(edit rng))
-  with_tool(() => {
-    plain = run_command("--heights --seed {seed}", input: "{study}hold 0")
-    for hold in [random_hold(edit rng), 1_000_000_000] {
-      held = run_command("--heights --seed {seed}", input: "{study}hold {hold}")
-      expect held.exit_code == plain.exit_code
-      expect without_turns(held.stdout) == without_turns(plain.stdout)
-    }
-  })
+  output = report(input: "{study}hold {hold}")
+  expect output.contains("\nMiners\n  m: {fate}\n")
+  expect output.ends_with("is led to an exit, and every other one to shelter.\n")
 }
