@@ -1,7 +1,7 @@
 // Messages that are lost, repeated, delayed or jammed, and the verdict on the signs that they
 // leave.
 import random
-import server/scenarios
+import server/scenarios { CommandResult }
 import /src/helpers { names, random_study_with_dead_cables, study_of, text_of }
 import /src/models
 import /src/simulations { Simulation }
@@ -109,6 +109,46 @@ test "a junction with no way out is misled even if its arrow leads to shelter" w
   run = arrows("map fall -", input: "jam b c from 12")
   expect run.exit_code == 1 and run.stdout.ends_with("\nMISLED: c\n")
   expect run.stdout.contains("  c    -> b     leads to shelter at b\n")
+}
+
+test "a sign that never hears of a cutoff keeps its arrow" with scenarios {
+  study = """
+    passage shaft a b c
+    exit shaft
+    close a b at 9
+    jam b c from 12
+
+    """
+  expected = """
+    Signs at the start
+      shaft  EXIT
+      a      -> shaft  1 passage to shaft
+      b      -> a      2 passages to shaft
+      c      -> b      3 passages to shaft
+
+    Timeline
+         9  CLOSED: a - b
+         9  a        -> shaft    sees the way to b closed
+         9  b        -> c        sees the way to a closed, starts a search, turns from a
+        10  c        -> b        reflects the search
+        11  b        SHELTER     gets its search back from every direction, turns from c
+
+    Signs at the end
+      shaft  EXIT
+      a      -> shaft  1 passage to shaft
+      b      SHELTER
+      c      -> b      leads to shelter at b
+
+    Directed to shelter
+      b
+
+    Messages: 5 sent, 2 lost, 0 duplicated.
+    The last change was at tick 11.
+    Messages never settle, because some can never get through.
+    MISLED: c
+
+    """
+  expect arrows(input: study) == CommandResult { exit_code: 1, stdout: expected }
 }
 
 test "the signs can all be right although a cutoff is never acknowledged" with scenarios {

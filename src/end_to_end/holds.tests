@@ -326,6 +326,106 @@ test "a turn as a hold ends starts a new hold, and a hold with no turn leaves th
   expect report(input: study) == expected
 }
 
+test "a closure cuts a hold short, and the next one has its full length" with scenarios {
+  study = """
+    passage shaft fork a shaft
+    passage fork b1 b2 b3 b4 shaft
+    passage fork c1 c2 shaft
+    exit shaft
+    close shaft fork at 1
+    close fork a at 2 noticed after 1 0
+    hold 10
+
+    """
+  expected = """
+    Signs at the start
+      shaft  EXIT
+      fork   -> shaft  1 passage to shaft
+      a      -> shaft  1 passage to shaft
+      b1     -> fork   2 passages to shaft
+      b2     -> b1     3 passages to shaft
+      b3     -> b4     2 passages to shaft
+      b4     -> shaft  1 passage to shaft
+      c1     -> fork   2 passages to shaft
+      c2     -> shaft  1 passage to shaft
+
+    Timeline
+         1  CLOSED: shaft - fork
+         1  shaft    EXIT        sees the way to fork closed
+         1  fork     -> a        sees the way to shaft closed, starts a search, turns from shaft
+         2  CLOSED: fork - a
+         2  b1       -> b2       passes the search on, turns from fork
+         2  c1       -> c2       turns from fork
+         2  a        -> shaft    sees the way to fork closed
+         3  fork     -> b1       sees the way to a closed, turns from a
+         3  b2       -> b3       turns from b1
+        13  fork     -> c1       turns from b1
+
+    Signs at the end
+      shaft  EXIT
+      fork   -> c1     3 passages to shaft
+      a      -> shaft  1 passage to shaft
+      b1     -> b2     4 passages to shaft
+      b2     -> b3     3 passages to shaft
+      b3     -> b4     2 passages to shaft
+      b4     -> shaft  1 passage to shaft
+      c1     -> c2     2 passages to shaft
+      c2     -> shaft  1 passage to shaft
+
+    Directed to shelter
+      nobody
+
+    Messages: 9 sent, 1 lost, 0 duplicated.
+    The last change was at tick 13.
+    Every junction with a way out is led to an exit, and every other one to shelter.
+
+    """
+  expect report(input: study) == expected
+}
+
+test "a search that comes back from a dead end cuts even a long hold short" with scenarios {
+  study = """
+    passage shaft a b c
+    passage a d shaft
+    exit shaft
+    close shaft a at 1
+    hold 1000
+
+    """
+  expected = """
+    Signs at the start
+      shaft  EXIT
+      a      -> shaft  1 passage to shaft
+      b      -> a      2 passages to shaft
+      c      -> b      3 passages to shaft
+      d      -> shaft  1 passage to shaft
+
+    Timeline
+         1  CLOSED: shaft - a
+         1  shaft    EXIT        sees the way to a closed
+         1  a        -> d        sees the way to shaft closed, starts a search, turns from shaft
+         2  b        -> c        passes the search on, turns from a
+         3  c        -> b        reflects the search
+         4  b        -> a        passes the reflection back, turns from c
+
+    Signs at the end
+      shaft  EXIT
+      a      -> d      2 passages to shaft
+      b      -> a      3 passages to shaft
+      c      -> b      4 passages to shaft
+      d      -> shaft  1 passage to shaft
+
+    Directed to shelter
+      nobody
+
+    Messages: 14 sent, 0 lost, 0 duplicated.
+    The last change was at tick 4.
+    Every junction with a way out is led to an exit, and every other one to shelter.
+
+    """
+  expect report(input: study) == expected
+}
+
 test "holds that end in the same tick go in the map's order" with scenarios {
   study = """
     passage shaft west w1 w2 w3 ramp vent

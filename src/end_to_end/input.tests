@@ -41,6 +41,8 @@ test "a hold of more than a billion ticks is refused" with scenarios {
 test "closures aren't lost in a comment, in a file whose lines end with CR alone" with scenarios {
   expect refusal("--summary map -", input: "# Roof falls\rclose a b at 9\r")
     == "standard input, line 1: a line has to end with LF or CR LF, and not with U+000D"
+  expect refusal(input: "passage shaft a b\nexit shaft\n# Roof falls\rclose a b at 9\n")
+    == "standard input, line 3: a line has to end with LF or CR LF, and not with U+000D"
 }
 
 test "numbered rooms aren't joined into one, by a # that cuts their names short" with scenarios {
@@ -122,6 +124,11 @@ test "a slip in a passage line doesn't become a junction" with scenarios {
   expect refusal(input: study) == "standard input, {message}"
 }
 
+test "a slip in a name is refused ahead of a passage line that's too short" with scenarios {
+  expect refusal(input: "passage shaft a\nexit shaft\npassage //\n")
+    == `standard input, line 3: a junction can't be named "//", which has no letter or numeral`
+}
+
 test "other odd names are still junctions, and a miner's name is still any word" with scenarios {
   study = """
     passage shaft -300 3,4 A' Nobody  # not // a, name
@@ -155,6 +162,51 @@ test "other odd names are still junctions, and a miner's name is still any word"
 
     """
   expect report("--summary", input: study) == expected
+}
+
+test "a name may end in another script's comma" with scenarios {
+  study = """
+    passage shaft east， vent
+    exit shaft vent
+    close east， shaft at 0 noticed after 5 0
+    close east， vent at 0 noticed after 40 0
+    miner fitter at east， from 2
+
+    """
+  expected = """
+    Signs at the start
+      shaft   EXIT
+      east，  -> shaft  1 passage to shaft
+      vent    EXIT
+
+    Timeline
+         0  CLOSED: east， - shaft
+         0  CLOSED: east， - vent
+         0  shaft    EXIT        sees the way to east， closed
+         0  vent     EXIT        sees the way to east， closed
+         2  MINER fitter: waits at east，
+         5  east，   -> vent     sees the way to shaft closed, turns from shaft
+        40  east，   SHELTER     sees the way to vent closed, has no passage left, turns from vent
+        40  MINER fitter: shelters in east，
+
+    Signs at the end
+      shaft   EXIT
+      east，  SHELTER
+      vent    EXIT
+
+    Directed to shelter
+      east，
+
+    Miners
+      fitter: shelters in east， at 40
+      0 of 1 out.
+
+    Messages: 0 sent, 0 lost, 0 duplicated.
+    The last change was at tick 40.
+    Every junction with a way out is led to an exit, and every other one to shelter.
+
+    """
+  expect report("--steps", input: study) == expected
 }
 
 test "a name that looks the same on two lines doesn't split the map" with scenarios {

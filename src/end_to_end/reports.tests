@@ -106,6 +106,49 @@ test "the final table says where there's a shorter way out than the arrows'" wit
   expect output.count("shortest") == 1
 }
 
+test "junctions that the map never joins to an exit shelter from the start" with scenarios {
+  study = """
+    passage shaft a b shaft d c b
+    passage sump old
+    exit shaft
+    close shaft b at 1
+
+    """
+  expected = """
+    Signs at the start
+      shaft  EXIT
+      a      -> shaft  1 passage to shaft
+      b      -> shaft  1 passage to shaft
+      d      -> shaft  1 passage to shaft
+      c      -> b      2 passages to shaft
+      sump   SHELTER
+      old    SHELTER
+
+    Timeline
+         1  CLOSED: shaft - b
+         1  shaft    EXIT        sees the way to b closed
+         1  b        -> a        sees the way to shaft closed, turns from shaft
+
+    Signs at the end
+      shaft  EXIT
+      a      -> shaft  1 passage to shaft
+      b      -> a      2 passages to shaft
+      d      -> shaft  1 passage to shaft
+      c      -> b      3 passages to shaft (the shortest way out has 2)
+      sump   SHELTER
+      old    SHELTER
+
+    Directed to shelter
+      sump, old
+
+    Messages: 0 sent, 0 lost, 0 duplicated.
+    The last change was at tick 1.
+    Every junction with a way out is led to an exit, and every other one to shelter.
+
+    """
+  expect report(input: study) == expected
+}
+
 test "a settled route can be many times the shortest" with scenarios {
   drift = List.filled_by(100, at => "{at + 1}").join(" ")
   study = "passage shaft a b c vent\npassage a {drift} shaft\nexit shaft vent\nclose shaft a at 1"
