@@ -1,14 +1,18 @@
 import unicode
 import ./helpers { study_of }
 
-// Why this is refused, as the third line of a study.
-fn refusal(line: [u8]) -> Text {
+// The study that these lines give, or why they're refused.
+fn reading(text: [u8]) -> (Study?, Text) {
   var study = Study {}
-  study.add_lines(concat(["passage a b c\nclose b c at 1\n", line])) catch e {
-    return if e.number == 3 { e.message } else { "refused at line {e.number}" }
-  }
+  study.add_lines(text) catch e { return (none, "line {e.number}: {e.message}") }
+  (study, "accepted")
+}
 
-  "accepted"
+// Why this is refused, as the third line of a study, or else "accepted".
+fn refusal(line: [u8]) -> Text {
+  (study, message) = reading(concat(["passage a b c\nclose b c at 1\n", line]))
+  expect study is not none or message.starts_with("line 3: ")
+  message.trim_prefix("line 3: ")
 }
 
 test "a study has passages, exits and closures" {
@@ -238,13 +242,6 @@ test "a letter names the same junction, whether it's typed as one character or s
 
 test "names that look different are different junctions" {
   expect study_of("passage Süd Sud süd m2 m² 1 ①").mine.places.size == 7
-}
-
-// The study that these lines give, or why they're refused.
-fn reading(text: Str) -> (Study?, Text) {
-  var study = Study {}
-  study.add_lines(text) catch e { return (none, "line {e.number}: {e.message}") }
-  (study, "")
 }
 
 // A line is read by the whole words that are seen in it, up to one that starts with #. It's refused
