@@ -1,12 +1,13 @@
 // Slow and obvious answers about a mine, to check the real ones against. These read the mine's set
 // of passages, where the program reads each junction's neighbors, and call none of its searches.
-import ./heights { Junction }
+import ./heights { Junction, Reason }
 import ./helpers { names }
 import ./journeys { Journey }
 import ./miners { Action, Step }
 import ./mines { Mine, Passage }
-import ./signs { Display }
-import ./simulations { Simulation }
+import ./networks { Network }
+import ./signs { Display, Event, Sign }
+import ./simulations { Entry, Reaction, Simulation }
 import ./studies { Start, Study }
 
 // The junctions that are at most so many open passages from one of these.
@@ -67,6 +68,60 @@ pub fn shelters(mine: Mine, closed: Set<Passage>, displays: [Display]) -> List<L
   }
 
   groups
+}
+
+// Holds as README.md describes them. A sign that turns keeps its new arrow for so many ticks, while
+// that passage is open and downhill as far as it knows, unless it has to show shelter.
+data HoldModel { ticks: Int, shown: List<Display>, ends: List<Int?>, entries: List<Entry> = [] }
+
+fn HoldModel.see(edit self, time: Int, sign: Sign, event: Event, reason: Reason?) {
+  junction = sign.height.junction
+  before = @shown[junction]
+  is_held = @ends[junction] is not none
+    and sign.display() is not :shelter
+    and before is :arrow(to)
+    and not sign.links[to].is_closed
+    and sign.links[to].heard < sign.height
+
+  after = if is_held { before } else { sign.display() }
+  @shown[junction] = after
+  if after != before { @ends[junction] = time + @ticks }
+  if after != before or reason is not none or event is :closed(_) {
+    reaction = Reaction { junction, event, reason, height: sign.height, before, after }
+    @entries.push(Entry { time, change: :reaction(reaction) })
+  }
+}
+
+fn HoldModel.end_tick(edit self, time: Int, network: Network) {
+  for junction, sign in network.signs {
+    if @ends[junction] != time { continue }
+    @ends[junction] = none
+    @see(time, sign, :hold_ended, none)
+  }
+}
+
+// A study's timeline, made by laying its holds tick by tick over a run that has none.
+pub fn timeline(study: Study, seed: Int) -> List<Entry> {
+  var plain = Simulation(Study { ..study, hold: 0 }, seed), time = 0
+  shown = plain.network.signs.map(sign => sign.display())
+  var model = HoldModel { ticks: study.hold, shown, ends: List.filled(shown.size, none) }
+  while simulations.next_task(edit plain) is some((due, task)) {
+    for tick in time..due { model.end_tick(tick, plain.network) }
+    time = due
+    match simulations.perform_task(edit plain, task) {
+      some(:closure(closure)) => model.entries.push(Entry { time, change: :closure(closure) })
+      some(:reaction(Reaction { junction, event, reason, .. })) =>
+        model.see(time, plain.network.signs[junction], event, reason)
+
+      // A message that has no line without a hold may still cut one short.
+      none => if task is :deliver(_, to, event) {
+        model.see(time, plain.network.signs[to], event, none)
+      }
+    }
+  }
+
+  for tick in time..=time + study.hold { model.end_tick(tick, plain.network) }
+  model.entries
 }
 
 // What all the signs show at the end of each tick, up to that of the last change.

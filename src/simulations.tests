@@ -7,8 +7,15 @@ import ./helpers {
 }
 import ./models
 import ./outages { Outage }
-import ./signs { Sign }
 import ./studies { End, Ticks }
+
+// These two let the model of holds go task by task, since not every task has a line in a timeline.
+pub fn next_task(edit simulation: Simulation) -> (Int, Task)? {
+  task = try simulation.agenda.next()
+  (simulation.agenda.now, task)
+}
+
+pub fn perform_task(edit simulation: Simulation, task: Task) -> Change? { simulation.perform(task) }
 
 data Run { entries: List<Entry>, displays: List<Display> }
 
@@ -221,64 +228,12 @@ test "the end of a hold that was cut short doesn't end the next one" {
   expect held.turns(1) == [(1, :arrow(2)), (2, :arrow(3)), (12, :arrow(7))]
 }
 
-// Holds as the ticket words them, laid tick by tick over a run that has none.
-data HoldModel { ticks: Int, shown: List<Display>, ends: List<Int?>, entries: List<Entry> = [] }
-
-fn HoldModel.see(edit self, time: Int, sign: Sign, event: Event, reason: Reason?) {
-  junction = sign.height.junction
-  before = @shown[junction]
-  is_held = @ends[junction] is not none
-    and sign.display() is not :shelter
-    and before is :arrow(to)
-    and not sign.links[to].is_closed
-    and sign.links[to].heard < sign.height
-
-  after = if is_held { before } else { sign.display() }
-  @shown[junction] = after
-  if after != before { @ends[junction] = time + @ticks }
-  if after != before or reason is not none or event is :closed(_) {
-    reaction = Reaction { junction, event, reason, height: sign.height, before, after }
-    @entries.push(Entry { time, change: :reaction(reaction) })
-  }
-}
-
-fn HoldModel.end_tick(edit self, time: Int, network: Network) {
-  for junction, sign in network.signs {
-    if @ends[junction] != time { continue }
-    @ends[junction] = none
-    @see(time, sign, :hold_ended, none)
-  }
-}
-
-fn modeled_timeline(study: Study, seed: Int) -> List<Entry> {
-  var plain = Simulation(Study { ..study, hold: 0 }, seed), time = 0
-  shown = plain.network.signs.map(sign => sign.display())
-  var model = HoldModel { ticks: study.hold, shown, ends: List.filled(shown.size, none) }
-  while plain.agenda.next() is some(task) {
-    for tick in time..plain.agenda.now { model.end_tick(tick, plain.network) }
-    time = plain.agenda.now
-    match plain.perform(task) {
-      some(:closure(closure)) => model.entries.push(Entry { time, change: :closure(closure) })
-      some(:reaction(Reaction { junction, event, reason, .. })) =>
-        model.see(time, plain.network.signs[junction], event, reason)
-
-      // A message that has no line without a hold may still cut one short.
-      none => if task is :deliver(_, to, event) {
-        model.see(time, plain.network.signs[to], event, none)
-      }
-    }
-  }
-
-  for tick in time..=time + study.hold { model.end_tick(tick, plain.network) }
-  model.entries
-}
-
 test "a timeline with holds agrees with a model that goes tick by tick" (seed: u32) {
   var rng = random.new(seed)
   for _ in 0..10 {
     var study = random_evacuation(edit rng)
     study.hold = random_hold(edit rng)
-    expect run(study, seed).entries == modeled_timeline(study, seed)
+    expect run(study, seed).entries == models.timeline(study, seed)
   }
 }
 
