@@ -3,6 +3,7 @@ import ./cables { Delay, Faults }
 import ./heights { Junction }
 import ./mines { Mine, Passage }
 import ./outages { Outage }
+import ./statements
 import ./studies { Closure, End, Start, Study, Ticks }
 
 // Builds a mine whose junctions are named by their numbers, and whose first few are its exits.
@@ -22,7 +23,7 @@ pub fn names(junctions: [Junction]) -> Text { junctions.map(junction => "{juncti
 
 pub fn study_of(text: Str) -> Study {
   var study = Study {}
-  study.add_lines(text)
+  statements.add_lines(edit study, text)
   study
 }
 

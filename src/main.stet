@@ -5,6 +5,7 @@ import system
 import ./evacuations { Evacuation }
 import ./reports { Report }
 import ./simulations { Simulation }
+import ./statements
 import ./studies { Study }
 
 // Shows how a mine's exit signs turn as passages close, and which chambers they direct to shelter.
@@ -34,7 +35,7 @@ fn read_study(files: [cli.FileOrDash]) -> Study {
 
 fn add_file(edit study: Study, file: cli.File?) {
   text = io.reader_or_stdin(file?.path()).read_all() catch e { fail BadInput { message: "{e}" } }
-  study.add_lines(text) catch e {
+  statements.add_lines(edit study, text) catch e {
     name = file?.text() else "standard input"
     fail BadInput { message: "{name}, line {e.number}: {e.message}" }
   }

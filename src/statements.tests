@@ -1,10 +1,11 @@
 import unicode
+import ./cables { Faults }
 import ./helpers { study_of }
 
 // The study that these lines give, or why they're refused.
 fn reading(text: [u8]) -> (Study?, Text) {
   var study = Study {}
-  study.add_lines(text) catch e { return (none, "line {e.number}: {e.message}") }
+  add_lines(edit study, text) catch e { return (none, "line {e.number}: {e.message}") }
   (study, "accepted")
 }
 
@@ -94,7 +95,7 @@ test "each fault is as the latest line for it says, in whichever file" (
       }
     }
 
-    study.add_lines(text)
+    add_lines(edit study, text)
     expect study.faults == expected
   }
 }
@@ -168,7 +169,7 @@ test "a damaged study is read or refused, without a panic" (position: u16, new_b
   var text = copy every_statement.bytes, study = Study {}
   index = Int(position) % text.size
   if new_byte is some(byte) { text[index] = byte } else { text.truncate(index) }
-  study.add_lines(text) catch e { expect 1 <= e.number <= text.split('\n').count() }
+  add_lines(edit study, text) catch e { expect 1 <= e.number <= text.split('\n').count() }
 }
 
 // Unicode's mandatory line breaks, at any of which an editor may start a new line.
@@ -182,7 +183,7 @@ test "no line is dropped or joined to another, whatever ends the one before" {
   at = each(1..lines.size)
   ending = each("", " ", " # a note") + breaks[each(0..breaks.size)]
   var study = Study {}
-  study.add_lines("{lines[..at].join("\n")}{ending}{lines[at..].join("\n")}") catch e {
+  add_lines(edit study, "{lines[..at].join("\n")}{ending}{lines[at..].join("\n")}") catch e {
     expect e.number == at and not ending.ends_with("\n")
     return
   }
