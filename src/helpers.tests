@@ -27,6 +27,34 @@ pub fn study_of(text: Str) -> Study {
   study
 }
 
+// The study that these lines give, or why they're refused.
+pub fn reading(text: [u8]) -> (Study?, Text) {
+  var study = Study {}
+  statements.add_lines(edit study, text) catch e { return (none, "line {e.number}: {e.message}") }
+  (study, "accepted")
+}
+
+// Why this is refused, as the third line of a study, or else "accepted".
+pub fn refusal(line: [u8]) -> Text {
+  (study, message) = reading(concat(["passage a b c\nclose b c at 1\n", line]))
+  expect study is not none or message.starts_with("line 3: ")
+  message.trim_prefix("line 3: ")
+}
+
+pub const every_statement = """
+  passage a b c # map
+  exit a
+  close a b at 10 noticed after 1 2
+  lose 10%
+  duplicate 10
+  delay 1 to 3
+  jam b c from 1 until 9
+  miner m at c from 3
+  walk 2
+  walk b c 4
+  hold 5
+  """
+
 // Writes out a study whose junctions are named by their numbers.
 pub fn text_of(study: Study) -> Text {
   faults = study.faults

@@ -4,11 +4,10 @@ import ./cables { Delay }
 import ./heights { Junction }
 import ./mines { Passage }
 import ./outages { Outage }
+import ./spelling { Mistake, mistake }
 import ./studies { Closure, End, Start, Study, Ticks, max_ticks }
 
 pub data InvalidLine { number: Int, message: Text }
-
-data Mistake { message: Text }
 
 table Statement | usage: Str {
   passage       | "passage A B [C ...]"
@@ -23,6 +22,8 @@ table Statement | usage: Str {
   hold          | "hold TICKS"
 }
 
+fn Statement.misuse(self) -> Mistake { mistake("expected: {@usage}") }
+
 // Adds a file's lines to the study, so that a later file can build on an earlier one's map.
 pub fn add_lines(edit study: Study, text: [u8]) {
   for index, line in text.split('\n').list() {
@@ -33,25 +34,15 @@ pub fn add_lines(edit study: Study, text: [u8]) {
 }
 
 fn add_line(edit study: Study, line: [u8]) {
-  words = unicode.words(visible_text(line))
+  words = unicode.words(spelling.checked_text(line))
   keyword = words.first() else return
   statement = Statement.from_name(keyword) else {
     keywords = Statement.all.map(known => known.name).join(", ")
     fail mistake("a line starts with one of {keywords}, and not with {keyword}")
   }
 
-  if statement is :passage {
-    for name in words[1..] {
-      if slip_in(name) is some(slip) {
-        fail mistake("a junction can't be named \"{name}\", {slip}")
-      }
-    }
-  }
-
   match (statement, words[1..]) {
-    (:passage, [_, _, ..]) => for at in 2..words.size {
-      add_passage(edit study, words[at - 1], words[at])
-    }
+    (:passage, names) => add_passages(edit study, names)
     (:exit, [_, ..]) => for name in words[1..] { study.mine.mark_exit(named_junction(study, name)) }
     (:close, [a, b, "at", time]) => add_closure(edit study, a, b, ticks(time), 0, 0)
     (:close, [a, b, "at", time, "noticed", "after", a_lag, b_lag]) =>
@@ -69,8 +60,15 @@ fn add_line(edit study: Study, line: [u8]) {
     (:walk, [a, b, time]) =>
       study.own_walking_times[named_passage(study, a, b)] = number(time, 1, max_ticks)
     (:hold, [time]) => study.hold = ticks(time)
-    else => fail mistake("expected: {statement.usage}")
+    else => fail statement.misuse()
   }
+}
+
+// A slip in a name is reported even if the line is also too short.
+fn add_passages(edit study: Study, names: [Str]) {
+  for name in names { spelling.check_junction_name(name) }
+  if names.size < 2 { fail Statement.passage.misuse() }
+  for at in 1..names.size { add_passage(edit study, names[at - 1], names[at]) }
 }
 
 fn add_passage(edit study: Study, a: Str, b: Str) {
@@ -118,46 +116,6 @@ fn named_passage(study: Study, a: Str, b: Str) -> Passage {
   passage
 }
 
-// Why this word can't name a junction, if it can't.
-fn slip_in(name: Str) -> Str? {
-  if not name.chars.any(is_letter_or_numeral) { return "which has no letter or numeral" }
-  if name.ends_with(",") { return "which ends in a comma" }
-  if name == "nobody" { return "which the report says when no one shelters" }
-  none
-}
-
-fn is_letter_or_numeral(c: Char) -> Bool { unicode.category(c).label[0] is 'L' | 'N' }
-
-// What a person sees before any comment, spelled so that a name matches wherever it looks the same.
-fn visible_text(line: [u8]) -> Text {
-  // What follows a break looks like a line of its own, even if a comment would swallow it.
-  if line.trim().utf8_lossy().chars.first_where(is_line_break) is some(c) {
-    fail mistake("a line has to end with LF or CR LF, and not with {code_point(c)}")
-  }
-
-  (before_comment, comment) = line.cut('#')
-  text = before_comment.utf8() else fail mistake("the line isn't UTF-8")
-  var visible = ""
-  for c in text.chars {
-    if c.is_unsafe_to_print() and not c.is_space() {
-      fail mistake("the line has a control character or a mark of text direction, {code_point(c)}")
-    }
-
-    if not unicode.is_default_ignorable(c) { visible.push_char(c) }
-  }
-
-  // Nobody can tell whether room#1 is a name, or a name and a comment.
-  if comment is not none and visible.char_list().last() is some(last) and not last.is_space() {
-    fail mistake("a word can't contain #; put a space before a comment, or choose another name")
-  }
-
-  unicode.nfc(visible)
-}
-
-fn is_line_break(c: Char) -> Bool { c is '\n'..='\r' | '\u{85}' | '\u{2028}' | '\u{2029}' }
-
-fn code_point(c: Char) -> Text { "U+{Int(c).hex(4).upper_ascii()}" }
-
 fn delay(shortest_word: Str, longest_word: Str) -> Delay {
   shortest = number(shortest_word, 1, max_ticks)
   Delay { shortest, longest: number(longest_word, shortest, max_ticks) }
@@ -173,5 +131,3 @@ fn number(word: Str, low: Int, high: Int) -> Int {
   if word.to_int() is some(value) and low <= value <= high { return value }
   fail mistake("expected a whole number from {low} to {high}, and not {word}")
 }
-
-fn mistake(take message: Text) -> Mistake { Mistake { message } }
