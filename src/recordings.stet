@@ -28,11 +28,18 @@ pub spec fn Track.display(self, time: Int) -> Display {
   }
 }
 
-// What a sign shows at the end of some tick, and the ticks of its last turn and its next, if any.
-pub data Showing { display: Display, since: Int?, until: Int?, turns_so_far: Size }
+// A position in a track, which is how many of the sign's turns come before it.
+pub type Bookmark = Size
 
-// It's quickest if the sign has turned `near` times by then, or a few more.
-pub fn Track.at(self, time: Int, near: Size = 0) -> Showing {
+// A miner who comes back to a sign has usually missed only a turn or two. So this many positions
+// are tried from the bookmark on, before the whole track is searched by halves.
+const nearby_positions = 4
+
+// What a sign shows at the end of some tick, and the ticks of its last turn and its next, if any.
+pub data Showing { display: Display, since: Int?, until: Int?, bookmark: Bookmark }
+
+// Any bookmark gives the same answer, but one from a little earlier gives it soonest.
+pub fn Track.at(self, time: Int, old_bookmark: Bookmark = 0) -> Showing {
   claim result.display == @display(time) and not (result.until is some(turn) and turn <= time)
   claim not (result.since is some(turn) and turn > time)
   claim every other: Int {
@@ -42,22 +49,22 @@ pub fn Track.at(self, time: Int, near: Size = 0) -> Showing {
     }
   }
 
-  past = @turns_by(time, near)
-  latest = @turns[..past].last()
+  bookmark = @bookmark_at(time, old_bookmark)
+  latest = @turns[..bookmark].last()
   Showing {
     display: latest?.display else @first,
     since: latest?.time,
-    until: @turns.get(past)?.time,
-    turns_so_far: past,
+    until: @turns.get(bookmark)?.time,
+    bookmark,
   }
 }
 
-fn Track.turns_by(self, time: Int, near: Size) -> Size {
+fn Track.bookmark_at(self, time: Int, old_bookmark: Bookmark) -> Bookmark {
   claim result <= @turns.size and every at, turn in @turns { (turn.time <= time) == (at < result) }
 
-  if near == 0 or (near <= @turns.size and @turns[near - 1].time <= time) {
-    for past in near..near + 4 {
-      if past == @turns.size or @turns[past].time > time { return past }
+  if old_bookmark == 0 or (old_bookmark <= @turns.size and @turns[old_bookmark - 1].time <= time) {
+    for bookmark in old_bookmark..old_bookmark + nearby_positions {
+      if bookmark == @turns.size or @turns[bookmark].time > time { return bookmark }
     }
   }
 

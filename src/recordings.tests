@@ -5,8 +5,8 @@ import ./models
 test "a sign that turns twice in a tick is recorded as it ends that tick" {
   study = study_of("passage 0 1 2 0\npassage 1 3 0\nexit 0\nclose 0 1 at 4\nclose 1 2 at 4")
   track = Recording(study, 1).tracks[1]
-  expect track.at(3) == Showing { display: :arrow(0), since: none, until: 4, turns_so_far: 0 }
-  expect track.at(4) == Showing { display: :arrow(3), since: 4, until: none, turns_so_far: 2 }
+  expect track.at(3) == Showing { display: :arrow(0), since: none, until: 4, bookmark: 0 }
+  expect track.at(4) == Showing { display: :arrow(3), since: 4, until: none, bookmark: 2 }
 }
 
 test "the last change may be a sign that sees a closure and stays as it is" {
@@ -28,8 +28,8 @@ test "a recording has what the signs themselves show at the end of each tick" (s
 test "a track reads the same wherever the search starts" (times: List<u8>, time: u8) {
   var track = Track { first: :exit }
   for to, tick in times.sorted() { track.turn(tick, :arrow(to)) }
-  for near in 0..=times.size + 1 {
-    expect track.at(time, near) == track.at(time)
-    expect track.at(time, near).turns_so_far == times.count(tick => tick <= time)
+  for bookmark in 0..=times.size + 1 {
+    expect track.at(time, bookmark) == track.at(time)
+    expect track.at(time, bookmark).bookmark == times.count(tick => tick <= time)
   }
 }

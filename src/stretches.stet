@@ -13,7 +13,7 @@ import random
 import sorted { SortedMap }
 import ./heights { Junction }
 import ./mines { Passage }
-import ./recordings { Recording }
+import ./recordings { Bookmark, Recording }
 
 // Whoever sets off on this in any tick from `earliest` to `latest` reaches `to` after so many
 // ticks.
@@ -23,7 +23,7 @@ pub type Stretches {
   pub readonly recording: read Recording,
   ranks: List<Int>,
   known: List<Stretch?>,
-  bookmarks: List<Size>,                // where each sign's track was last read
+  bookmarks: List<Bookmark>,            // where each sign's track was last read
   kept: List<SortedMap<Int, Stretch>>,  // for each junction, by `latest`
   kept_count: Int = 0,
   room: Int,           // the most that are kept at once
@@ -136,13 +136,18 @@ fn Stretches.keep(edit self, from: Junction, stretch: Stretch) {
 
 fn Stretch.covers(self, time: Int) -> Bool { @earliest <= time <= @latest }
 
-fn one_passage(recording: Recording, from: Junction, time: Int, edit bookmark: Size) -> Stretch? {
+fn one_passage(
+  recording: Recording,
+  from: Junction,
+  time: Int,
+  edit bookmark: Bookmark,
+) -> Stretch? {
   claim if result is some(found) {
     found.earliest <= time <= found.latest and found.is_real(recording, from)
   }
 
   showing = recording.tracks[from].at(time, bookmark)
-  bookmark = showing.turns_so_far
+  bookmark = showing.bookmark
   :arrow(to) = showing.display else return none
   passage = Passage(from, to)
   ticks = recording.study.walking_time(passage)
@@ -155,7 +160,8 @@ fn one_passage(recording: Recording, from: Junction, time: Int, edit bookmark: S
 
   if time >= too_late { return none }
 
-  // It reaches back to the sign's last turn, so that it also serves miners who come earlier.
+  // It reaches back to the sign's last turn, or else to tick 0, so that it also serves miners who
+  // come earlier. Nobody comes before tick 0, but the claim is about any time, hence the `min`.
   Stretch { to, ticks, earliest: showing.since else min(time, 0), latest: too_late - 1 }
 }
 
