@@ -66,7 +66,8 @@ fn expect_modeled_journeys(study: studies.Study, seed: Int) {
   expected = study.miners.map((_, start) => models.journey(study, ticks, start).0)
 
   // Miners share their stretches, but the model follows each alone. These small mines seldom have a
-  // stretch that's usually worth keeping, so all are kept too, until there's no more room.
+  // stretch that would usually be archived, so this also archives them all, until the archive is
+  // full.
   for unshared in [Stretches(recording), Stretches(recording, 4), Stretches(recording, 0)] {
     var stretches = copy unshared
     for miner, start in study.miners.values() {

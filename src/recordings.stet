@@ -31,7 +31,7 @@ pub spec fn Track.display(self, time: Int) -> Display {
 // A position in a track, which is how many of the sign's turns come before it.
 pub type Bookmark = Size
 
-// A miner who comes back to a sign has usually missed only a turn or two. So this many positions
+// A miner who comes back to a sign has often missed only a few turns. So this many positions
 // are tried from the bookmark on, before the whole track is searched by halves.
 const nearby_positions = 4
 

@@ -6,7 +6,8 @@
 // circle's highest junction is a whole lap.
 //
 // Miners are followed one at a time, so a junction's latest stretch is seldom for the time at which
-// the next miner comes. Those that were hard to work out are therefore kept, whatever their times.
+// the next miner comes. Those that were hard to work out therefore go in an archive, which has
+// stretches for any time.
 part proofs/stretches
 
 import random
@@ -19,25 +20,31 @@ import ./recordings { Bookmark, Recording }
 // ticks.
 pub data Stretch { to: Junction, ticks: Int, earliest: Int, latest: Int }
 
+// Archiving a stretch only pays if it took many searches, and someone comes to reuse it. This many
+// is a compromise, which affects no answer. In a cut-off drift, 4 made a fifth more work of miners
+// who are out of step, and 256 made two fifths more of those who are in step.
+const usual_archiving_effort = 32
+
 pub type Stretches {
   pub readonly recording: read Recording,
   ranks: List<Int>,
-  known: List<Stretch?>,
-  bookmarks: List<Bookmark>,            // where each sign's track was last read
-  kept: List<SortedMap<Int, Stretch>>,  // for each junction, by `latest`
-  kept_count: Int = 0,
-  room: Int,           // the most that are kept at once
-  effort: Int = 0,     // counts searches for a stretch, but not those that a kept one stands for
-  worth_keeping: Int,  // the effort at which one is kept
+  bookmarks: List<Bookmark>,   // where each sign's track was last read
+  last_found: List<Stretch?>,  // one for each junction
+  archive: Archive,
+  effort: Int = 0,  // counts searches for a stretch, but not those that an archived one stands for
+  archiving_effort: Int,  // A stretch is archived if it took this much.
 }
-  claim every from, remembered in @known {
+  claim every from, remembered in @last_found {
     if remembered is some(stretch) { stretch.is_real(@recording, from) }
   }
 
-  claim every from, by_time in @kept {
+  claim every from, by_time in @archive.by_junction {
     by_time.is_valid()
       and every entry in by_time.entries() { entry.value.is_real(@recording, from) }
   }
+
+// Any number of stretches from each junction, by their `latest`, up to a capacity for them all.
+type Archive { by_junction: List<SortedMap<Int, Stretch>>, count: Int = 0, capacity: Int }
 
 // Whether someone who follows the arrows from this time is at `to` at `arrival`, having neither
 // waited nor turned back, and having left each junction before the last change.
@@ -58,17 +65,19 @@ pub spec fn walks_freely(
     and walks_freely(recording, next, later, to, arrival)
 }
 
-pub fn Stretches.new(recording: Recording, worth_keeping: Int = 32) -> Stretches {
+pub fn Stretches.new(
+  recording: Recording,
+  archiving_effort: Int = usual_archiving_effort,
+) -> Stretches {
   // The ranks affect only the speed, so any seed will do.
   var ranks = List.filled_by(recording.tracks.size, rank => Int(rank)), rng = random.new(0)
   rng.shuffle(edit ranks)
   Stretches {
     recording,
-    known: List.filled(ranks.size, none),
     bookmarks: List.filled(ranks.size, 0),
-    kept: List.filled_by(ranks.size, _ => SortedMap.new()),
-    room: recording.tracks.sum(track => 1 + track.turn_count()),
-    worth_keeping,
+    last_found: List.filled(ranks.size, none),
+    archive: Archive(recording),
+    archiving_effort,
     ranks,
   }
 }
@@ -86,25 +95,7 @@ pub fn Stretches.find(edit self, from: Junction, time: Int) -> Stretch? {
     found.earliest <= time <= found.latest and found.is_real(@recording, from)
   }
 
-  @effort += 1
-  effort_before = @effort
-  var stretch =
-    try (@recall(from, time) else one_passage(@recording, from, time, edit @bookmarks[from]))
-  while @ranks[stretch.to] < @ranks[from] {
-    invariant stretch.earliest <= time <= stretch.latest and stretch.is_real(@recording, from)
-
-    next = @find(stretch.to, time + stretch.ticks) else break
-    spec first = stretch
-    stretch = stretch.then(next)
-    proof stretches_join(@recording, from, first, next, stretch)
-  }
-
-  @known[from] = stretch
-  if @effort - effort_before >= @worth_keeping {
-    @keep(from, stretch)
-    @effort = effort_before
-  }
-
+  stretch = try @search(from, time)
   if stretch.to != from { return stretch }
 
   // It's a lap, which they go around for as long as it can still be started.
@@ -113,25 +104,81 @@ pub fn Stretches.find(edit self, from: Junction, time: Int) -> Stretch? {
   Stretch { to: from, ticks: laps * stretch.ticks, earliest: time, latest: time }
 }
 
+// Works out a junction's own stretch, from as much of it as is remembered. This and its parts are
+// inlined, since the calls made about 6% more work of miners who are out of step.
+inline fn Stretches.search(edit self, from: Junction, time: Int) -> Stretch? {
+  claim identical(@recording, old @recording)
+  claim if result is some(found) { found.covers(time) and found.is_real(@recording, from) }
+
+  @effort += 1
+  effort_before = @effort
+  first = try (@recall(from, time) else one_passage(@recording, from, time, edit @bookmarks[from]))
+  stretch = @extend(from, time, first)
+  @remember(from, stretch, effort_before)
+  stretch
+}
+
+// Joins on the stretches that follow, as far as a junction that ranks at least as high as `from`.
+inline fn Stretches.extend(edit self, from: Junction, time: Int, first: Stretch) -> Stretch {
+  proved require first.covers(time) and first.is_real(@recording, from)
+  claim identical(@recording, old @recording)
+  claim result.covers(time) and result.is_real(@recording, from)
+
+  var stretch = first
+  while @ranks[stretch.to] < @ranks[from] {
+    invariant stretch.covers(time) and stretch.is_real(@recording, from)
+
+    next = @find(stretch.to, time + stretch.ticks) else break
+    spec so_far = stretch
+    stretch = stretch.then(next)
+    proof stretches_join(@recording, from, so_far, next, stretch)
+  }
+
+  stretch
+}
+
 fn Stretches.recall(self, from: Junction, time: Int) -> Stretch? {
-  if @known[from] is some(stretch) and stretch.covers(time) { return stretch }
-  if @kept[from].is_empty() { return none }
-  var later = @kept[from].iter().at_least(time)
+  if @last_found[from] is some(stretch) and stretch.covers(time) { return stretch }
+  @archive.find(from, time)
+}
+
+inline fn Stretches.remember(edit self, from: Junction, stretch: Stretch, effort_before: Int) {
+  proved require stretch.is_real(@recording, from)
+
+  @last_found[from] = stretch
+  if @effort - effort_before >= @archiving_effort {
+    @archive.add(from, stretch)
+
+    // That work needn't be done again, so it's no reason to archive a stretch that includes this.
+    @effort = effort_before
+  }
+}
+
+// It has a place for each junction and each turn, so that its memory is in step with the
+// recording's.
+fn Archive.new(recording: Recording) -> Archive {
+  Archive {
+    by_junction: List.filled_by(recording.tracks.size, _ => SortedMap.new()),
+    capacity: recording.tracks.sum(track => 1 + track.turn_count()),
+  }
+}
+
+inline fn Archive.find(self, from: Junction, time: Int) -> Stretch? {
+  if @by_junction[from].is_empty() { return none }
+  var later = @by_junction[from].iter().at_least(time)
   entry = try later.next()
   if entry.value.covers(time) { entry.value } else { none }
 }
 
-fn Stretches.keep(edit self, from: Junction, stretch: Stretch) {
-  proved require stretch.is_real(@recording, from)
-
+fn Archive.add(edit self, from: Junction, stretch: Stretch) {
   // Miners who never fall into step would otherwise fill memory with stretches that nobody reuses.
-  if @kept_count >= @room {
-    for edit by_time in @kept { by_time.clear() }
-    @kept_count = 0
+  if @count >= @capacity {
+    for edit by_time in @by_junction { by_time.clear() }
+    @count = 0
   }
 
-  _ = @kept[from].put(stretch.latest, stretch)
-  @kept_count += 1
+  _ = @by_junction[from].put(stretch.latest, stretch)
+  @count += 1
 }
 
 fn Stretch.covers(self, time: Int) -> Bool { @earliest <= time <= @latest }
