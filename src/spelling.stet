@@ -39,9 +39,8 @@ fn refuse_joined_comment(before_comment: Str) {
 }
 
 fn without_invisible_characters(text: Str) -> Text {
-  if text.is_ascii() { return text }
+  if not text.chars.any(unicode.is_default_ignorable) { return text }
   var visible = ""
-  visible.reserve(text.size)
   for c in text.chars {
     if not unicode.is_default_ignorable(c) { visible.push_char(c) }
   }
