@@ -16,26 +16,16 @@ test "tasks come in order of time, and then in the order that they were schedule
   expect agenda.next() is none
 }
 
-test "holds end after their tick's other tasks, and in the map's order" {
+test "the clock stops at a deadline, once that tick's tasks have come" {
   var agenda = Agenda()
-  agenda.schedule(6, :notice_closure(0, 1))
-  agenda.schedule_end_of_hold(5, 2)
-  agenda.schedule_end_of_hold(5, 1)
+  agenda.schedule(7, :notice_closure(0, 1))
   agenda.schedule(5, :notice_closure(3, 4))
 
-  expect agenda.next() == :notice_closure(3, 4)
-  expect agenda.next() == :end_hold(1, 5)
-  expect agenda.next() == :end_hold(2, 5)
+  expect agenda.next(deadline: 5) == :notice_closure(3, 4)
+  for deadline in [5, 6] {
+    expect agenda.next(deadline) is none and agenda.now == deadline
+  }
+
   expect agenda.next() == :notice_closure(0, 1)
-}
-
-test "the end of a sign's hold replaces its last one, and no other sign's" {
-  var agenda = Agenda()
-  agenda.schedule_end_of_hold(5, 1)
-  agenda.schedule_end_of_hold(5, 2)
-  agenda.schedule_end_of_hold(7, 1)
-
-  expect agenda.next() == :end_hold(2, 5)
-  expect agenda.next() == :end_hold(1, 7)
-  expect agenda.next() is none
+  expect agenda.next(deadline: 9) is none and agenda.now == 9
 }

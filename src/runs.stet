@@ -19,8 +19,7 @@ pub spec fn Simulation.is_played_out(self) -> Bool {
     }
 }
 
-// A passage closes at the study's time, and each end sees that after its own lag. A hold ends in
-// its last tick.
+// A passage closes at the study's time, and each end sees that after its own lag.
 spec fn is_on_time(task: Task, time: Int, study: Study) -> Bool {
   match task {
     :close(closure) => time == closure.time
@@ -30,7 +29,6 @@ spec fn is_on_time(task: Task, time: Int, study: Study) -> Bool {
         end.junction == near and time == closure.time + end.lag
       }
     }
-    :end_hold(_, until) => time == until
     :deliver(_, _, _) | :repeat(_, _) => true
   }
 }

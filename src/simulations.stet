@@ -4,6 +4,7 @@ part runs, proofs/simulations, proofs/runs
 import ./agendas { Agenda, Task }
 import ./cables { Cables }
 import ./heights { Height, Junction, Reason }
+import ./hold_ends { HoldEnds }
 import ./mines { Mine, Passage }
 import ./networks { Network }
 import ./signs { Display, Event }
@@ -29,6 +30,7 @@ pub type Simulation {
   pub readonly cables: Cables,
   agenda: Agenda = Agenda(),
   hold: Ticks,
+  hold_ends: HoldEnds = HoldEnds(),
   pub readonly study: ProofOnly<Study>,
 }
   claim @network.covers(@study.mine) and @hold == @study.hold
@@ -64,6 +66,14 @@ pub type Simulation {
 
   // With no hold, no sign ever holds its arrow.
   claim @study.hold > 0 or every sign in @network.signs { sign.hold is none }
+
+  // The holds that have yet to end are just those that the signs have, and none is overdue.
+  claim every junction: Junction {
+    every time: Int {
+      @hold_ends.has(junction, time) == @network.holds_until(junction, time)
+        and (time >= @agenda.now or not @hold_ends.has(junction, time))
+    }
+  }
 
   // No sign sees a closure that hasn't happened.
   claim every near: Junction {
@@ -115,20 +125,31 @@ pub fn Simulation.advance(edit self) -> Entry? {
   )
   claim if result is some(entry) { entry.time == @now() and entry.time >= (old self).now() }
 
-  // Each task that comes off the agenda is performed, once and before the next.
-  claim before Simulation.perform(_, due) { last Agenda.next returned some(due) }
-  claim before Agenda.next(_) { Simulation.perform.calls.size == Agenda.next.calls.size }
-  claim Simulation.perform.calls.size + Int(result is none) == Agenda.next.calls.size
-
-  while @agenda.next() is some(task) {
+  while not @is_over() {
     invariant @overlooks_nothing() and identical(@study, old @study)
     invariant tells_all(none, old @network, @network) and @now() >= (old self).now()
 
-    if @perform(task) is some(change) { return Entry { time: @agenda.now, change } }
+    if @step() is some(change) { return Entry { time: @agenda.now, change } }
   }
 
   proof ends_played_out(self)
   none
+}
+
+fn Simulation.is_over(self) -> Bool { @agenda.is_empty() and @hold_ends.first() is none }
+
+// Does the next task, or ends the next hold. A hold ends after all of its tick's tasks.
+inline fn Simulation.step(edit self) -> Change? {
+  claim tells_all(reaction_in(result), old @network, @network) and @now() >= (old self).now()
+
+  // Each task that comes off the agenda is performed, once and before the next.
+  claim Agenda.next.calls.size == 1
+  claim before Simulation.perform(_, due) { last Agenda.next returned some(due) }
+  claim Simulation.perform.calls.size == Int(Agenda.next returned some(_))
+
+  end = @hold_ends.first()
+  if @agenda.next(deadline: end?.time) is some(task) { return @perform(task) }
+  :reaction(try @end_hold(try end?.junction))
 }
 
 // Where the signs would now lead someone at each junction.
@@ -195,13 +216,6 @@ fn Simulation.perform(edit self, task: Task) -> Change? {
     }
   }
 
-  // The end of a hold raises no sign and sends no message. One that was cut short does nothing.
-  claim if task is :end_hold(junction, until) {
-    identical(@cables, old @cables)
-      and (every at, sign in @network.signs { sign.height == (old @network).signs[at].height })
-      and ((old @network).holds_until(junction, until) or identical(@network, old @network))
-  }
-
   match task {
     :close(closure) => {
       @close(closure)
@@ -222,12 +236,27 @@ fn Simulation.perform(edit self, task: Task) -> Change? {
 
       none
     }
-    :end_hold(junction, until) => {
-      // SHELTER may have cut this hold short.
-      if @network.signs[junction].hold?.until != until { return none }
-      :reaction(try @react(junction, :hold_ended))
+  }
+}
+
+fn Simulation.end_hold(edit self, junction: Junction) -> Reaction? {
+  // A hold ends in its last tick, and one that was cut short doesn't end at all.
+  proved require @network.holds_until(junction, @agenda.now)
+  claim tells_all(result, old @network, @network)
+
+  // It raises no sign and sends no message.
+  claim identical(@cables, old @cables)
+  claim every at, sign in @network.signs { sign.height == (old @network).signs[at].height }
+
+  // No passage closes, and no sign sees a closure.
+  claim identical(@closed, old @closed)
+  claim every near: Junction {
+    every far: Junction {
+      @network.knows_closed(near, far) == (old @network).knows_closed(near, far)
     }
   }
+
+  @react(junction, :hold_ended)
 }
 
 fn Simulation.close(edit self, closure: Closure) {
@@ -284,11 +313,11 @@ fn Simulation.react(edit self, junction: Junction, event: Event) -> Reaction? {
 
   hold_until: Int? = if @hold > 0 { @agenda.now + @hold } else { none }
   before = @network.signs[junction].display()
+  old_end = @network.signs[junction].hold?.until
   reason = @network.handle(junction, event, hold_until)
   after = @network.signs[junction].display()
-  if after != before and @network.signs[junction].hold is some(hold) {
-    @agenda.schedule_end_of_hold(hold.until, junction)
-  }
+  new_end = @network.signs[junction].hold?.until
+  if new_end != old_end { @hold_ends.move(junction, old_end, new_end) }
 
   if @network.signs[junction].reply(event) is some((to, reply)) { @send(junction, to, reply) }
   if reason is not none { @announce_to_all(junction) }

@@ -211,6 +211,14 @@ test "a hold ends just on time, however long it is" (hold: Ticks) {
     == [(10, :arrow(2)), (max(10 + hold, 12), :arrow(5))]
 }
 
+test "a hold ends after its tick's tasks, and before the next tick's" {
+  held = run(study_of("{fork}passage 7 9\npassage 7 10\nclose 7 9 at 15\nclose 7 10 at 16\nhold 5"))
+  ended = held.entries.find_where(
+    entry => entry.change is :reaction(Reaction { event: :hold_ended, .. })
+  ) else panic("junction 1 turns as its hold ends")
+  expect held.entries[ended - 1..=ended + 1].map(entry => entry.time) == [15, 15, 16]
+}
+
 test "a sign turns from a held passage as soon as it sees it closed" {
   held = run(study_of("{fork}hold 100\nclose 1 2 at 20 noticed after 3 0"))
   expect held.turns(1) == [(10, :arrow(2)), (23, :arrow(5))]
@@ -242,10 +250,10 @@ test "nobody is misled whenever messages have settled, though signs are still ho
   for _ in 0..10 {
     study = Study { ..random_study(edit rng), hold: 1_000_000_000 }
     var simulation = Simulation(study, seed), unseen = 0
-    while simulation.agenda.next() is some(task) {
-      _ = simulation.perform(task)
-      if task is :close(_) { unseen += 2 }
-      if task is :notice_closure(_, _) { unseen -= 1 }
+    while not simulation.is_over() {
+      change = simulation.step()
+      if change is some(:closure(_)) { unseen += 2 }
+      if change is some(:reaction(reaction)) and reaction.event is :closed(_) { unseen -= 1 }
       if unseen == 0 and simulation.network.is_quiet() {
         displays = simulation.network.signs.map(sign => sign.display())
         expect models.misled(study.mine, simulation.closed, displays) == []

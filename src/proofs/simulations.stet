@@ -6,7 +6,7 @@ spec fn is_genuine(task: Task, study: Study, closed: Set<Passage>, network: Netw
     :close(closure) => study.closes(closure.passage())
     :notice_closure(near, far) => closed.has(Passage(near, far))
     :deliver(from, to, message) => network.could_send(from, to, message)
-    :repeat(_, _) | :end_hold(_, _) => true
+    :repeat(_, _) => true
   }
 }
 
@@ -21,7 +21,6 @@ spec fn is_needed(task: Task, study: Study, closed: Set<Passage>, network: Netwo
     :repeat(height, to) => network.is_owed(height, to)
       and not closed.has(Passage(height.junction, to))
       and not study.faults.kills(Passage(height.junction, to))
-    :end_hold(junction, until) => network.holds_until(junction, until)
   }
 }
 
@@ -40,7 +39,7 @@ spec fn overlooks_no_more(before: Simulation, after: Simulation) -> Bool {
 }
 
 proof fn ends_played_out(simulation: Simulation) {
-  require simulation.overlooks_nothing() and every task: Task { not simulation.agenda.has(task) }
+  require simulation.overlooks_nothing() and simulation.is_over()
   claim simulation.is_played_out()
 
   prove every _, closure in simulation.study.closures {
@@ -50,9 +49,7 @@ proof fn ends_played_out(simulation: Simulation) {
   }
 
   prove every junction, sign in simulation.network.signs { sign.hold is none } by {
-    if sign.hold is some(hold) {
-      prove not simulation.overlooks(:end_hold(junction, hold.until))
-    }
+    if sign.hold is some(hold) { prove simulation.hold_ends.has(junction, hold.until) }
   }
 
   prove every junction, sign in simulation.network.signs {
