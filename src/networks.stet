@@ -15,31 +15,31 @@ import ./signs { Event, Sign }
 
 pub type Network {
   pub readonly signs: List<Sign>,
-  held: ProofOnly<SpecSet<Height>>,      // every height that a sign has had
+  attained: ProofOnly<SpecSet<Height>>,  // every height that a sign has had
   sealed: ProofOnly<SpecSet<Junction>>,  // the junctions that are known to have no way out
   pub readonly history: ProofOnly<History>,
 }
-  claim is_truthful(@signs, @held)
-  claim searches_are_sound(@signs, @held)
+  claim is_truthful(@signs, @attained)
+  claim searches_are_sound(@signs, @attained)
   claim cutoffs_are_real(@signs, @sealed)
 
   // Each search uses up a closure, and each raise a rung of some search.
-  claim unshaken_are_steady(@signs, @held, @history.shaken)
+  claim unshaken_are_steady(@signs, @attained, @history.shaken)
   claim @history.searches.size + @history.shaken.size() <= @history.closures_seen
-  claim raises_are_ranked(@signs, @held, @history)
+  claim raises_are_ranked(@signs, @attained, @history)
 
 // All that a sign believes about a neighbor was once true, and heights have only risen since.
-pub spec fn is_truthful(all: [Sign], held: SpecSet<Height>) -> Bool {
-  (every height in held.keys() {
+pub spec fn is_truthful(all: [Sign], attained: SpecSet<Height>) -> Bool {
+  (every height in attained.keys() {
     height.junction < all.size and height <= all[height.junction].height
   })
     and every junction, sign in all {
       sign.height.junction == junction
-        and held.has(sign.height)
+        and attained.has(sign.height)
         and every neighbor, link in sign.links {
           neighbor < all.size
             and neighbor != junction
-            and held.has(link.heard)
+            and attained.has(link.heard)
             and all[neighbor].links.get(junction) is some(back)
             and link.acknowledged <= back.heard
         }
@@ -76,7 +76,7 @@ pub spec fn Network.could_send(self, from: Junction, to: Junction, message: Even
   if from >= @signs.size { return false }
   link = @signs[from].links.get(to) else return false
   match message {
-    :announced(height) => height.junction == from and @held.has(height)
+    :announced(height) => height.junction == from and @attained.has(height)
     :acknowledged(sender, height) => sender == from and height <= link.heard
     :closed(_) | :hold_ended => false
   }
@@ -101,13 +101,13 @@ pub fn Network.new(mine: Mine) -> Network {
     installed.push(Sign(place.is_exit, surveyed[junction], around))
   }
 
-  spec held = SpecSet.of(surveyed)
-  proof starts_truthful(mine, installed, surveyed, held)
+  spec attained = SpecSet.of(surveyed)
+  proof starts_truthful(mine, installed, surveyed, attained)
   proof starts_sealed(mine, installed, surveyed, unreached(distances))
-  proof starts_steady(installed, held)
+  proof starts_steady(installed, attained)
   Network {
     signs: installed,
-    held: proof_only(held),
+    attained: proof_only(attained),
     sealed: proof_only(unreached(distances)),
     history: proof_only(History {}),
   }
@@ -117,7 +117,7 @@ pub fn Network.new(mine: Mine) -> Network {
 // height after its sender has seen the passage close.
 pub spec fn Network.is_possible(self, junction: Junction, event: Event) -> Bool {
   match event {
-    :announced(height) => @held.has(height)
+    :announced(height) => @attained.has(height)
       and @signs[height.junction].links.get(junction) is some(link)
       and not link.is_closed
     :acknowledged(neighbor, height) => @signs.get(neighbor) is some(sign)
@@ -188,11 +188,19 @@ pub fn Network.handle(
   }
 
   spec before = @signs
-  spec held_before = @held
+  spec attained_before = @attained
   reason = @signs[junction].handle(event, hold_until)
-  @held = proof_only(@held.with_key(@signs[junction].height))
+  @attained = proof_only(@attained.with_key(@signs[junction].height))
 
-  spec step = Step { before, held_before, at: junction, event, after: @signs, held: @held }
+  spec step = Step {
+    before,
+    attained_before,
+    at: junction,
+    event,
+    after: @signs,
+    attained: @attained,
+  }
+
   proof stays_truthful(step)
   proof stays_acknowledged(step)  // Without this, the claim on `is_owed` takes a long search.
   proof searches_stay_sound(step)

@@ -262,18 +262,18 @@ test "nobody is misled whenever messages have settled, though signs are still ho
   }
 }
 
-// A copy has all that the simulation holds, whichever field that's in.
-fn bytes_held(simulation: Simulation) -> Int {
+// A copy has all that the simulation stores, whichever field that's in.
+fn bytes_used(simulation: Simulation) -> Int {
   var copies = List<Simulation>()
   sim.bytes_allocated(() => copies.push(simulation))
 }
 
 fn expect_steady_memory(study: Study, seed: Int = 1) {
   var simulation = Simulation(study, seed), changes = 0
-  at_start = bytes_held(simulation)
+  at_start = bytes_used(simulation)
   while simulation.advance() is not none {
     changes += 1
-    if changes % 100 == 0 { expect bytes_held(simulation) <= 2 * at_start }
+    if changes % 100 == 0 { expect bytes_used(simulation) <= 2 * at_start }
   }
 }
 

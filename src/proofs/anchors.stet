@@ -5,13 +5,13 @@
 // the search can't strand the sign again while the passage between them is open.
 part of networks
 
-spec fn is_anchor(all: [Sign], held: SpecSet<Height>, anchor: Height, own: Height) -> Bool {
-  held.has(anchor)
+spec fn is_anchor(all: [Sign], attained: SpecSet<Height>, anchor: Height, own: Height) -> Bool {
+  attained.has(anchor)
     and anchor.is_in(own.search)
     and sees_open(all, own.junction, anchor.junction)
     and heard_of(all, own.junction, anchor.junction) is some(heard)
     and heard >= anchor
-    and every height in held.keys() {
+    and every height in attained.keys() {
       if height.is_in(own.search) {
         (if height.junction == own.junction and height.is_outward() { height < anchor })
           and if height.junction == anchor.junction and not height.is_outward() { height < own }
@@ -19,44 +19,48 @@ spec fn is_anchor(all: [Sign], held: SpecSet<Height>, anchor: Height, own: Heigh
     }
 }
 
-spec fn has_anchor(all: [Sign], held: SpecSet<Height>, own: Height) -> Bool {
+spec fn has_anchor(all: [Sign], attained: SpecSet<Height>, own: Height) -> Bool {
   opaque
 
-  any anchor in held.keys() { is_anchor(all, held, anchor, own) }
+  any anchor in attained.keys() { is_anchor(all, attained, anchor, own) }
 }
 
 spec fn leads_search(sign: Sign) -> Bool { sign.awaits_echo and sign.height.offset == 0 }
 
 // Whether no message can make this sign start a search.
-spec fn is_steady(all: [Sign], held: SpecSet<Height>, sign: Sign) -> Bool {
+spec fn is_steady(all: [Sign], attained: SpecSet<Height>, sign: Sign) -> Bool {
   sign.is_exit
     or sign.height.is_cut_off
     or leads_search(sign)
-    or (has_anchor(all, held, sign.height) and sign.awaits_echo == sign.height.is_outward())
+    or (has_anchor(all, attained, sign.height) and sign.awaits_echo == sign.height.is_outward())
 }
 
-spec fn origins_are_highest(held: SpecSet<Height>) -> Bool {
-  every height in held.keys() {
+spec fn origins_are_highest(attained: SpecSet<Height>) -> Bool {
+  every height in attained.keys() {
     if height.is_outward() and height.offset == 0 { height.junction == height.search.origin }
   }
 }
 
-spec fn unshaken_are_steady(all: [Sign], held: SpecSet<Height>, shaken: SpecSet<Junction>) -> Bool {
+spec fn unshaken_are_steady(
+  all: [Sign],
+  attained: SpecSet<Height>,
+  shaken: SpecSet<Junction>,
+) -> Bool {
   opaque
 
-  origins_are_highest(held)
-    and every junction, sign in all { shaken.has(junction) or is_steady(all, held, sign) }
+  origins_are_highest(attained)
+    and every junction, sign in all { shaken.has(junction) or is_steady(all, attained, sign) }
 }
 
-proof fn starts_steady(all: [Sign], held: SpecSet<Height>) {
-  require is_truthful(all, held) and every sign in all { not sign.awaits_echo }
-  require every height in held.keys() {
+proof fn starts_steady(all: [Sign], attained: SpecSet<Height>) {
+  require is_truthful(all, attained) and every sign in all { not sign.awaits_echo }
+  require every height in attained.keys() {
     height.search == survey and height == all[height.junction].height
   }
 
-  claim unshaken_are_steady(all, held, SpecSet<Junction>())
+  claim unshaken_are_steady(all, attained, SpecSet<Junction>())
 
-  prove every sign in all { is_steady(all, held, sign) }
+  prove every sign in all { is_steady(all, attained, sign) }
 }
 
 // Whether the step is valid, and its sign rose for this reason, or else stayed where it was.
@@ -76,9 +80,9 @@ spec fn Step.is_for(self, reason: Reason?) -> Bool {
 proof fn anchor_holds(step: Step, reason: Reason?, junction: Junction, anchor: Height) {
   require step.is_for(reason) and junction < step.before.size
   require junction != step.at or step.event is not :closed(_)
-  require is_anchor(step.before, step.held_before, anchor, step.before[junction].height)
+  require is_anchor(step.before, step.attained_before, anchor, step.before[junction].height)
   require step.after[junction].height.is_in(anchor.search)
-  claim is_anchor(step.after, step.held, anchor, step.after[junction].height)
+  claim is_anchor(step.after, step.attained, anchor, step.after[junction].height)
 
   what_changes(step)
   raised = step.after[step.at].height
@@ -90,7 +94,7 @@ proof fn anchor_holds(step: Step, reason: Reason?, junction: Junction, anchor: H
     prove sees_in(step.before, junction, step.at, anchor.search)
     prove sees_open(step.after, step.at, junction)
     heard = step.after[step.at].links[junction].heard
-    prove step.held_before.has(heard) and heard.junction == junction
+    prove step.attained_before.has(heard) and heard.junction == junction
     prove heard.is_in(anchor.search) and heard >= anchor
     prove heard.is_reflected
     prove raised < heard
@@ -103,7 +107,7 @@ proof fn newcomer_is_anchored(step: Step, reason: Reason?) {
     and reason != :start_search
     and not step.after[step.at].height.is_cut_off
   require step.after[step.at].height.search != step.before[step.at].height.search
-  claim has_anchor(step.after, step.held, step.after[step.at].height)
+  claim has_anchor(step.after, step.attained, step.after[step.at].height)
 
   what_changes(step)
   own = step.after[step.at].height
@@ -112,18 +116,18 @@ proof fn newcomer_is_anchored(step: Step, reason: Reason?) {
     if not link.is_closed
         and link.heard.is_in(own.search)
         and (own.is_reflected or link.heard > own) {
-      is_anchor(step.after, step.held, link.heard, own)
+      is_anchor(step.after, step.attained, link.heard, own)
     }
   } by {
     news_is_not_reflected(step, neighbor, own.search)
-    prove not has_joined(step.held_before, step.at, own.search)
+    prove not has_joined(step.attained_before, step.at, own.search)
   }
 }
 
 proof fn steady_starts_no_search(step: Step, reason: Reason?) {
   require step.is_for(reason) and step.event is not :closed(_)
-  require origins_are_highest(step.held_before)
-    and is_steady(step.before, step.held_before, step.before[step.at])
+  require origins_are_highest(step.attained_before)
+    and is_steady(step.before, step.attained_before, step.before[step.at])
   claim reason != :start_search
 
   what_changes(step)
@@ -137,13 +141,13 @@ proof fn steady_starts_no_search(step: Step, reason: Reason?) {
       }
     }
 
-    prove every anchor in step.held_before.keys() {
-      not is_anchor(step.before, step.held_before, anchor, former)
+    prove every anchor in step.attained_before.keys() {
+      not is_anchor(step.before, step.attained_before, anchor, former)
     } by {
-      if is_anchor(step.before, step.held_before, anchor, former) {
+      if is_anchor(step.before, step.attained_before, anchor, former) {
         prove sees_open(step.after, step.at, anchor.junction)
         heard = step.after[step.at].links[anchor.junction].heard
-        prove step.held_before.has(heard) and heard.junction == anchor.junction
+        prove step.attained_before.has(heard) and heard.junction == anchor.junction
         prove heard.is_in(former.search) and heard >= former
         prove heard.is_outward() and former.is_outward()
       }
@@ -154,9 +158,9 @@ proof fn steady_starts_no_search(step: Step, reason: Reason?) {
 proof fn stays_steady(step: Step, reason: Reason?, junction: Junction) {
   require step.is_for(reason) and junction < step.before.size
   require junction != step.at or step.event is not :closed(_)
-  require origins_are_highest(step.held_before)
-    and is_steady(step.before, step.held_before, step.before[junction])
-  claim is_steady(step.after, step.held, step.after[junction])
+  require origins_are_highest(step.attained_before)
+    and is_steady(step.before, step.attained_before, step.before[junction])
+  claim is_steady(step.after, step.attained, step.after[junction])
 
   former = step.before[junction]
   sign = step.after[junction]
@@ -166,22 +170,22 @@ proof fn stays_steady(step: Step, reason: Reason?, junction: Junction) {
   } else if leads_search(former) {
     origin_never_reflects(step, reason)
   } else {
-    prove every anchor in step.held_before.keys() {
-      if is_anchor(step.before, step.held_before, anchor, former.height) {
-        is_anchor(step.after, step.held, anchor, sign.height)
+    prove every anchor in step.attained_before.keys() {
+      if is_anchor(step.before, step.attained_before, anchor, former.height) {
+        is_anchor(step.after, step.attained, anchor, sign.height)
       }
     } by {
       anchor_holds(step, reason, junction, anchor)
     }
 
-    prove has_anchor(step.before, step.held_before, former.height)
-    prove has_anchor(step.after, step.held, sign.height)
+    prove has_anchor(step.before, step.attained_before, former.height)
+    prove has_anchor(step.after, step.attained, sign.height)
   }
 }
 
 proof fn origin_never_reflects(step: Step, reason: Reason?) {
   require step.is_for(reason) and reason is not none
-  require origins_are_highest(step.held_before) and leads_search(step.before[step.at])
+  require origins_are_highest(step.attained_before) and leads_search(step.before[step.at])
   claim not step.after[step.at].height.is_in(step.before[step.at].height.search)
 
   what_changes(step)
@@ -192,17 +196,18 @@ proof fn origin_never_reflects(step: Step, reason: Reason?) {
 }
 
 proof fn origins_stay_highest(step: Step) {
-  require step.is_valid() and origins_are_highest(step.held_before)
-  claim origins_are_highest(step.held)
+  require step.is_valid() and origins_are_highest(step.attained_before)
+  claim origins_are_highest(step.attained)
 
   what_changes(step)
 }
 
 proof fn unshaken_stay_steady(step: Step, reason: Reason?, history: History) {
-  require step.is_for(reason) and unshaken_are_steady(step.before, step.held_before, history.shaken)
+  require step.is_for(reason)
+    and unshaken_are_steady(step.before, step.attained_before, history.shaken)
   claim unshaken_are_steady(
     step.after,
-    step.held,
+    step.attained,
     history.after(step.event, reason, step.after[step.at].height).shaken,
   )
   claim if reason == :start_search { step.event is :closed(_) or history.shaken.has(step.at) }
@@ -214,7 +219,7 @@ proof fn unshaken_stay_steady(step: Step, reason: Reason?, history: History) {
 
   prove every junction in 0..step.after.size {
     if not history.shaken.has(junction) and (junction != step.at or step.event is not :closed(_)) {
-      is_steady(step.after, step.held, step.after[junction])
+      is_steady(step.after, step.attained, step.after[junction])
     }
   } by {
     stays_steady(step, reason, junction)

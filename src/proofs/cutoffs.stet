@@ -64,7 +64,8 @@ spec fn Step.seal(self, sealed: SpecSet<Junction>) -> SpecSet<Junction> {
   if @completes_search() {
     search = @before[@at].height.search
     sealed.union(
-      junctions_below(@before.size).filter(junction => has_joined(@held_before, junction, search))
+      junctions_below(@before.size)
+        .filter(junction => has_joined(@attained_before, junction, search))
     )
   } else if @walls_in() {
     sealed.with_key(@at)
@@ -75,21 +76,21 @@ spec fn Step.seal(self, sealed: SpecSet<Junction>) -> SpecSet<Junction> {
 
 // Parents lead back to the origin, so if that has no child left, nobody else is pending.
 proof fn only_origin_is_pending(step: Step, child: Height) {
-  require step.is_valid() and step.ends_wait() and is_pending(step.held_before, child)
+  require step.is_valid() and step.ends_wait() and is_pending(step.attained_before, child)
   require child.search == step.before[step.at].height.search and child.search.origin == step.at
   claim child.junction == step.at
   decreases -child.offset
 
-  prove every parent in step.held_before.keys() {
-    not is_parent(step.before, step.held_before, parent, child)
+  prove every parent in step.attained_before.keys() {
+    not is_parent(step.before, step.attained_before, parent, child)
   } by {
-    if is_parent(step.before, step.held_before, parent, child) {
+    if is_parent(step.before, step.attained_before, parent, child) {
       only_origin_is_pending(step, parent)
       children_have_reflected(step, parent, child)
     }
   }
 
-  prove not has_parent(step.before, step.held_before, child)
+  prove not has_parent(step.before, step.attained_before, child)
 }
 
 proof fn search_went_everywhere(
@@ -101,21 +102,21 @@ proof fn search_went_everywhere(
   require step.is_valid()
     and step.completes_search()
     and search == step.before[step.at].height.search
-  require has_joined(step.held_before, junction, search)
+  require has_joined(step.attained_before, junction, search)
     and sees_open(step.after, junction, neighbor)
-  claim has_joined(step.held_before, neighbor, search)
+  claim has_joined(step.attained_before, neighbor, search)
 
   what_changes(step)
   if junction != step.at {
-    prove every height in step.held_before.keys() {
-      if is_pending(step.held_before, height) and height.search == search {
+    prove every height in step.attained_before.keys() {
+      if is_pending(step.attained_before, height) and height.search == search {
         height.junction == step.at
       }
     } by {
       only_origin_is_pending(step, height)
     }
 
-    prove has_reflected(step.held_before, junction, search)
+    prove has_reflected(step.attained_before, junction, search)
   }
 }
 

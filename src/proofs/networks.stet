@@ -15,12 +15,12 @@ spec fn is_installed(sign: Sign, place: Place, junction: Int, surveyed: [Height]
     }
 }
 
-proof fn starts_truthful(mine: Mine, all: [Sign], surveyed: [Height], held: SpecSet<Height>) {
+proof fn starts_truthful(mine: Mine, all: [Sign], surveyed: [Height], attained: SpecSet<Height>) {
   require all.size == mine.places.size and surveyed.size == all.size
   require every at, height in surveyed { height.junction == at }
   require every at, sign in all { is_installed(sign, mine.places[at], at, surveyed) }
-  require every height: Height { held.has(height) == surveyed.has(height) }
-  claim is_truthful(all, held)
+  require every height: Height { attained.has(height) == surveyed.has(height) }
+  claim is_truthful(all, attained)
 }
 
 spec fn sees_open(all: [Sign], junction: Junction, neighbor: Junction) -> Bool {
@@ -38,11 +38,11 @@ spec fn heard_of(all: [Sign], junction: Junction, neighbor: Junction) -> Height?
 // One event at one sign, with the state before and after it.
 spec data Step {
   before: List<Sign>,
-  held_before: SpecSet<Height>,
+  attained_before: SpecSet<Height>,
   at: Junction,
   event: Event,
   after: List<Sign>,
-  held: SpecSet<Height>,
+  attained: SpecSet<Height>,
 }
 
 spec fn Step.is_valid(self) -> Bool {
@@ -53,16 +53,16 @@ spec fn Step.is_valid(self) -> Bool {
     })
     and signs.is_step(@before[@at], @event, @after[@at])
     and (every height: Height {
-      @held.has(height) == (@held_before.has(height) or height == @after[@at].height)
+      @attained.has(height) == (@attained_before.has(height) or height == @after[@at].height)
     })
     and (if @event is :announced(height) {
-      @held_before.has(height) and sees_open(@before, height.junction, @at)
+      @attained_before.has(height) and sees_open(@before, height.junction, @at)
     })
     and (if @event is :acknowledged(neighbor, height) {
       heard_of(@before, neighbor, @at) is some(heard) and height <= heard
     })
-    and is_truthful(@before, @held_before)
-    and searches_are_sound(@before, @held_before)
+    and is_truthful(@before, @attained_before)
+    and searches_are_sound(@before, @attained_before)
 }
 
 proof fn what_changes(step: Step) {
@@ -86,12 +86,12 @@ proof fn what_changes(step: Step) {
     }
   }
 
-  claim every _, link in step.after[step.at].links { step.held_before.has(link.heard) }
+  claim every _, link in step.after[step.at].links { step.attained_before.has(link.heard) }
 }
 
 proof fn stays_truthful(step: Step) {
   require step.is_valid()
-  claim is_truthful(step.after, step.held)
+  claim is_truthful(step.after, step.attained)
 }
 
 // No acknowledgment is of a height above the present one, so a late one can't undo the latest.

@@ -12,10 +12,10 @@ spec fn rung(searches: [Search], height: Height) -> Int {
   2 * searches_up_to(searches, height.search) - Int(height.is_outward()) + Int(height.is_cut_off)
 }
 
-spec fn raises_are_ranked(all: [Sign], held: SpecSet<Height>, history: History) -> Bool {
+spec fn raises_are_ranked(all: [Sign], attained: SpecSet<Height>, history: History) -> Bool {
   opaque
 
-  (every height in held.keys() {
+  (every height in attained.keys() {
     height.search == survey or history.searches.has(height.search)
   })
     and every sign in all {
@@ -31,10 +31,10 @@ proof fn raise_climbs(step: Step, searches: [Search]) {
 }
 
 proof fn raises_stay_ranked(step: Step, reason: Reason?, history: History) {
-  require step.is_for(reason) and raises_are_ranked(step.before, step.held_before, history)
+  require step.is_for(reason) and raises_are_ranked(step.before, step.attained_before, history)
   claim raises_are_ranked(
     step.after,
-    step.held,
+    step.attained,
     history.after(step.event, reason, step.after[step.at].height),
   )
 

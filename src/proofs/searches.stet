@@ -6,12 +6,12 @@
 // surrounded, every other sign that joined has reflected, and did so with all its neighbors joined.
 part of networks
 
-spec fn has_joined(held: SpecSet<Height>, junction: Junction, search: Search) -> Bool {
-  any height in held.keys() { height.junction == junction and height.is_in(search) }
+spec fn has_joined(attained: SpecSet<Height>, junction: Junction, search: Search) -> Bool {
+  any height in attained.keys() { height.junction == junction and height.is_in(search) }
 }
 
-spec fn has_reflected(held: SpecSet<Height>, junction: Junction, search: Search) -> Bool {
-  any height in held.keys() {
+spec fn has_reflected(attained: SpecSet<Height>, junction: Junction, search: Search) -> Bool {
+  any height in attained.keys() {
     height.junction == junction and height.is_in(search) and height.is_reflected
   }
 }
@@ -21,16 +21,16 @@ spec fn sees_in(all: [Sign], junction: Junction, neighbor: Junction, search: Sea
 }
 
 // Exits join no search, and any other sign joins each one once at most, no higher than its origin.
-spec fn is_orderly(all: [Sign], held: SpecSet<Height>) -> Bool {
+spec fn is_orderly(all: [Sign], attained: SpecSet<Height>) -> Bool {
   (every sign in all {
     (if sign.is_exit { sign.height.is_in(survey) })
       and if sign.awaits_echo { sign.height.is_outward() }
   })
-    and (every height in held.keys() {
+    and (every height in attained.keys() {
       height.search >= survey and if height.is_outward() { height.offset <= 0 }
     })
-    and every a in held.keys() {
-      every b in held.keys() {
+    and every a in attained.keys() {
+      every b in attained.keys() {
         if a.is_outward() and b.is_outward() and a.junction == b.junction and a.search == b.search {
           a == b
         }
@@ -50,63 +50,66 @@ spec fn keeps_listeners(all: [Sign]) -> Bool {
 }
 
 // A search spreads no further from a sign that has reflected it.
-spec fn stops_at_reflections(all: [Sign], held: SpecSet<Height>) -> Bool {
-  every height in held.keys() {
+spec fn stops_at_reflections(all: [Sign], attained: SpecSet<Height>) -> Bool {
+  every height in attained.keys() {
     every neighbor: Junction {
       if height.is_reflected
           and not height.is_cut_off
           and (sees_open(all, height.junction, neighbor)
             or sees_in(all, neighbor, height.junction, height.search)) {
-        has_joined(held, neighbor, height.search)
+        has_joined(attained, neighbor, height.search)
       }
     }
   }
 }
 
-spec fn is_pending(held: SpecSet<Height>, height: Height) -> Bool {
-  held.has(height)
+spec fn is_pending(attained: SpecSet<Height>, height: Height) -> Bool {
+  attained.has(height)
     and height.is_outward()
-    and not has_reflected(held, height.junction, height.search)
+    and not has_reflected(attained, height.junction, height.search)
 }
 
-spec fn is_parent(all: [Sign], held: SpecSet<Height>, parent: Height, child: Height) -> Bool {
-  is_pending(held, parent)
+spec fn is_parent(all: [Sign], attained: SpecSet<Height>, parent: Height, child: Height) -> Bool {
+  is_pending(attained, parent)
     and parent.search == child.search
     and parent.offset > child.offset
     and heard_of(all, child.junction, parent.junction) is some(heard)
     and heard >= parent
 }
 
-spec fn has_parent(all: [Sign], held: SpecSet<Height>, child: Height) -> Bool {
+spec fn has_parent(all: [Sign], attained: SpecSet<Height>, child: Height) -> Bool {
   opaque
 
-  any parent in held.keys() { is_parent(all, held, parent, child) }
+  any parent in attained.keys() { is_parent(all, attained, parent, child) }
 }
 
 // Until a sign reflects a search, nor does its parent.
-spec fn parents_wait(all: [Sign], held: SpecSet<Height>) -> Bool {
+spec fn parents_wait(all: [Sign], attained: SpecSet<Height>) -> Bool {
   opaque
 
-  every child in held.keys() {
-    if is_pending(held, child) and child.junction != child.search.origin {
-      has_parent(all, held, child)
+  every child in attained.keys() {
+    if is_pending(attained, child) and child.junction != child.search.origin {
+      has_parent(all, attained, child)
     }
   }
 }
 
-spec fn searches_are_sound(all: [Sign], held: SpecSet<Height>) -> Bool {
-  is_orderly(all, held)
+spec fn searches_are_sound(all: [Sign], attained: SpecSet<Height>) -> Bool {
+  is_orderly(all, attained)
     and keeps_listeners(all)
-    and stops_at_reflections(all, held)
-    and parents_wait(all, held)
+    and stops_at_reflections(all, attained)
+    and parents_wait(all, attained)
 }
 
 proof fn stays_orderly(step: Step) {
   require step.is_valid()
-  claim is_orderly(step.after, step.held)
+  claim is_orderly(step.after, step.attained)
 
   sign = step.after[step.at]
-  prove every _, link in sign.links { step.held_before.has(link.heard) } by { what_changes(step) }
+  prove every _, link in sign.links { step.attained_before.has(link.heard) } by {
+    what_changes(step)
+  }
+
   prove if sign.height.is_outward() { sign.height.offset <= 0 }
 }
 
@@ -121,24 +124,24 @@ proof fn still_keeps_listeners(step: Step) {
 proof fn news_is_not_reflected(step: Step, neighbor: Junction, search: Search) {
   require step.is_valid() and sees_in(step.after, step.at, neighbor, search)
   require not step.before[step.at].height.is_cut_off and search > step.before[step.at].height.search
-  claim not has_reflected(step.held_before, neighbor, search)
+  claim not has_reflected(step.attained_before, neighbor, search)
 
   what_changes(step)
-  prove not has_joined(step.held_before, step.at, search)
+  prove not has_joined(step.attained_before, step.at, search)
 }
 
 proof fn reflection_has_no_way_on(step: Step, height: Height, neighbor: Junction) {
   require step.is_valid()
-    and step.held.has(height)
+    and step.attained.has(height)
     and height.is_reflected
     and not height.is_cut_off
   require sees_open(step.after, height.junction, neighbor)
     or sees_in(step.after, neighbor, height.junction, height.search)
-  claim has_joined(step.held_before, neighbor, height.search)
+  claim has_joined(step.attained_before, neighbor, height.search)
 
   what_changes(step)
   sign = step.after[step.at]
-  if not step.held_before.has(height) {
+  if not step.attained_before.has(height) {
     prove height == sign.height and height != step.before[step.at].height
     if height.search != step.before[step.at].height.search {
       prove every other, link in sign.links {
@@ -166,8 +169,9 @@ spec fn Step.ends_wait(self) -> Bool {
 
 proof fn children_have_reflected(step: Step, parent: Height, child: Height) {
   require step.is_valid() and step.ends_wait()
-  require is_pending(step.held_before, child) and child.search == step.before[step.at].height.search
-  require is_parent(step.before, step.held_before, parent, child)
+  require is_pending(step.attained_before, child)
+    and child.search == step.before[step.at].height.search
+  require is_parent(step.before, step.attained_before, parent, child)
   claim parent.junction != step.at
 
   what_changes(step)
@@ -175,7 +179,7 @@ proof fn children_have_reflected(step: Step, parent: Height, child: Height) {
     prove parent == step.before[step.at].height
     prove sees_in(step.before, child.junction, step.at, child.search)
     heard = step.after[step.at].links[child.junction].heard
-    prove step.held_before.has(heard) and heard.junction == child.junction
+    prove step.attained_before.has(heard) and heard.junction == child.junction
 
     // The child has risen within this search, which it can only do by reflecting it.
     prove heard.is_in(child.search) and heard > child
@@ -184,20 +188,22 @@ proof fn children_have_reflected(step: Step, parent: Height, child: Height) {
 }
 
 proof fn parent_still_waits(step: Step, child: Height) {
-  require step.is_valid() and is_pending(step.held, child) and child.junction != child.search.origin
-  claim has_parent(step.after, step.held, child)
+  require step.is_valid()
+    and is_pending(step.attained, child)
+    and child.junction != child.search.origin
+  claim has_parent(step.after, step.attained, child)
 
   what_changes(step)
   sign = step.after[step.at]
-  if step.held_before.has(child) {
-    prove is_pending(step.held_before, child)
-    prove has_parent(step.before, step.held_before, child)
-    prove every parent in step.held_before.keys() {
-      if is_parent(step.before, step.held_before, parent, child) {
-        is_parent(step.after, step.held, parent, child)
+  if step.attained_before.has(child) {
+    prove is_pending(step.attained_before, child)
+    prove has_parent(step.before, step.attained_before, child)
+    prove every parent in step.attained_before.keys() {
+      if is_parent(step.before, step.attained_before, parent, child) {
+        is_parent(step.after, step.attained, parent, child)
       }
     } by {
-      if has_reflected(step.held, parent.junction, parent.search) {
+      if has_reflected(step.attained, parent.junction, parent.search) {
         prove parent.junction == step.at
           and sign.height.is_in(parent.search)
           and sign.height.is_reflected
@@ -212,7 +218,7 @@ proof fn parent_still_waits(step: Step, child: Height) {
       if link.heard.is_in(child.search)
           and not link.heard.is_reflected
           and link.heard.offset > child.offset {
-        is_parent(step.after, step.held, link.heard, child)
+        is_parent(step.after, step.attained, link.heard, child)
       }
     } by {
       news_is_not_reflected(step, neighbor, child.search)
@@ -222,26 +228,26 @@ proof fn parent_still_waits(step: Step, child: Height) {
 
 proof fn searches_stay_sound(step: Step) {
   require step.is_valid()
-  claim searches_are_sound(step.after, step.held)
+  claim searches_are_sound(step.after, step.attained)
 
   stays_orderly(step)
   still_keeps_listeners(step)
-  prove every height in step.held.keys() {
+  prove every height in step.attained.keys() {
     every neighbor: Junction {
       if height.is_reflected
           and not height.is_cut_off
           and (sees_open(step.after, height.junction, neighbor)
             or sees_in(step.after, neighbor, height.junction, height.search)) {
-        has_joined(step.held, neighbor, height.search)
+        has_joined(step.attained, neighbor, height.search)
       }
     }
   } by {
     reflection_has_no_way_on(step, height, neighbor)
   }
 
-  prove every child in step.held.keys() {
-    if is_pending(step.held, child) and child.junction != child.search.origin {
-      has_parent(step.after, step.held, child)
+  prove every child in step.attained.keys() {
+    if is_pending(step.attained, child) and child.junction != child.search.origin {
+      has_parent(step.after, step.attained, child)
     }
   } by {
     parent_still_waits(step, child)
