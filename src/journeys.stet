@@ -62,7 +62,7 @@ pub fn follow(edit stretches: Stretches, start: Start) -> Journey {
     invariant miners.obeys_sign(recording, step)
       or (step.action is :turn_back(walked) and walked > 0)
     invariant every junction in trail {
-      step.time >= recording.last_change
+      step.time >= recording.unchanged_from
         and (not recording.is_settled() or is_below(recording, step.junction, junction))
     }
 
@@ -80,7 +80,7 @@ pub fn follow(edit stretches: Stretches, start: Start) -> Journey {
         last: step,
         notable,
       }
-    } else if step.time >= stretches.recording.last_change {
+    } else if step.time >= stretches.recording.unchanged_from {
       trail.add(step.junction)
     }
 

@@ -47,7 +47,7 @@ fn play(study: Study, options: Options, print: fn([u8]) fails io.Error) -> Bool 
   claim if succeeds { result or study.leaves_a_cable_dead() }
 
   report = Report(study.mine, options.heights)
-  var simulation = Simulation(study, options.seed), last_change: Int? = none
+  var simulation = Simulation(study, options.seed)
   var evacuation: Evacuation? = none
   if not study.miners.is_empty() { evacuation = Evacuation(study, options.seed, options.steps) }
   if not options.summary {
@@ -55,7 +55,6 @@ fn play(study: Study, options: Options, print: fn([u8]) fails io.Error) -> Bool 
   }
 
   while simulation.advance() is some(entry) {
-    last_change = entry.time
     if not options.summary {
       print_miners_before(entry.time, edit evacuation, report, print)
       print(report.entry(entry))
@@ -72,7 +71,13 @@ fn play(study: Study, options: Options, print: fn([u8]) fails io.Error) -> Bool 
   print("Signs at the end\n{report.signs(outcomes)}\n")
   print("Directed to shelter\n{report.shelters(outcomes, simulation.closed)}\n")
   if evacuation is some(followed) { print("Miners\n{report.miners(followed.miners)}\n") }
-  print(reports.messages(simulation.cables.traffic, last_change, simulation.network.is_quiet()))
+  print(
+    reports.messages(
+      simulation.cables.traffic,
+      simulation.last_change,
+      simulation.network.is_quiet(),
+    )
+  )
   print(report.verdict(outcomes))
   outcomes.all(outcome => outcome.is_right())
 }

@@ -85,7 +85,7 @@ fn Track.turn(edit self, now: Int, display: Display) {
 pub type Recording {
   pub readonly study: read Study,
   pub readonly tracks: List<Track>,
-  pub readonly last_change: Int,  // This is 0 if nothing changes.
+  pub readonly unchanged_from: Int,  // the tick of the last change, or else the start of the run
   pub readonly ended: ProofOnly<Simulation>,
 }
   claim every junction, track in @tracks { track.is_honest(@study, junction) }
@@ -93,7 +93,7 @@ pub type Recording {
   // From the last change on, the signs are as the run left them.
   claim identical(@ended.study, @study) and @ended.is_played_out()
   claim every passage, _ in @study.closures { @ended.closed.has(passage) }
-  claim are_current(@tracks, @ended, @last_change)
+  claim are_current(@tracks, @ended, @unchanged_from)
 
 // Just the exits show EXIT, arrows follow the map, and only a junction with no way out shows
 // SHELTER.
@@ -116,7 +116,7 @@ pub fn Recording.new(study: Study, seed: Int) -> Recording {
   require study.closures.all((passage, closure) => closure.passage() == passage)
   claim identical(result.study, study)
 
-  var simulation = Simulation(study, seed), last_change = 0
+  var simulation = Simulation(study, seed)
   var tracks = simulation.network.signs.map(sign => Track { first: sign.display() })
   prove every junction, sign in simulation.network.signs {
     every time: Int { is_honest(sign.display(), study, junction, time) }
@@ -126,10 +126,10 @@ pub fn Recording.new(study: Study, seed: Int) -> Recording {
 
   while simulation.advance() is some(entry) {
     invariant identical(simulation.study, study) and simulation.overlooks_nothing()
-    invariant are_current(tracks, simulation, last_change) and last_change <= simulation.now()
+    invariant are_current(tracks, simulation, simulation.last_change else 0)
+    invariant (simulation.last_change else 0) <= simulation.now()
     invariant every junction, track in tracks { track.is_honest(study, junction) }
 
-    last_change = entry.time
     if entry.change is :reaction(reaction) and reaction.after != reaction.before {
       prove every time: Int {
         if time >= entry.time and reaction.junction < tracks.size {
@@ -143,5 +143,6 @@ pub fn Recording.new(study: Study, seed: Int) -> Recording {
     }
   }
 
-  Recording { study, tracks, last_change, ended: proof_only(simulation) }
+  unchanged_from = simulation.last_change else 0
+  Recording { study, tracks, unchanged_from, ended: proof_only(simulation) }
 }

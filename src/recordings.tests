@@ -11,7 +11,7 @@ test "a sign that turns twice in a tick is recorded as it ends that tick" {
 
 test "the last change may be a sign that sees a closure and stays as it is" {
   study = study_of("passage 0 1\nexit 0\nclose 0 1 at 4 noticed after 30 0")
-  expect Recording(study, 1).last_change == 34
+  expect Recording(study, 1).unchanged_from == 34
 }
 
 test "a recording has what the signs themselves show at the end of each tick" (seed: u32) {
@@ -19,7 +19,7 @@ test "a recording has what the signs themselves show at the end of each tick" (s
   study = random_study_with_dead_cables(edit rng)
   recording = Recording(study, seed)
   ticks = models.displays_by_tick(study, seed)
-  expect recording.last_change == ticks.size - 1
+  expect recording.unchanged_from == ticks.size - 1
   for time, displays in ticks {
     expect recording.tracks.map(track => track.at(time).display) == displays
   }

@@ -28,6 +28,7 @@ pub type Simulation {
   pub readonly network: Network,
   pub readonly closed: Set<Passage> = Set(),
   pub readonly cables: Cables,
+  pub readonly last_change: Int? = none,  // the time of the latest entry
   agenda: Agenda = Agenda(),
   hold: Ticks,
   hold_ends: HoldEnds = HoldEnds(),
@@ -99,6 +100,7 @@ pub type Simulation {
 
 pub fn Simulation.new(study: Study, seed: Int) -> Simulation {
   claim identical(result.study, study) and result.overlooks_nothing()
+  claim result.last_change is none
 
   var simulation = Simulation {
     network: Network(study.mine),
@@ -124,12 +126,15 @@ pub fn Simulation.advance(edit self) -> Entry? {
     @network,
   )
   claim if result is some(entry) { entry.time == @now() and entry.time >= (old self).now() }
+  claim @last_change == (result?.time else old @last_change)
 
   while not @is_over() {
     invariant @overlooks_nothing() and identical(@study, old @study)
     invariant tells_all(none, old @network, @network) and @now() >= (old self).now()
 
-    if @step() is some(change) { return Entry { time: @agenda.now, change } }
+    change = @step() else continue
+    @last_change = @agenda.now
+    return Entry { time: @agenda.now, change }
   }
 
   proof ends_played_out(self)

@@ -60,7 +60,7 @@ pub spec fn walks_freely(
   if time >= arrival { return time == arrival and from == to }
   some(:arrow(next)) = recording.display(from, time) else return false
   later = time + recording.study.walking_time(Passage(from, next))
-  time < recording.last_change
+  time < recording.unchanged_from
     and not recording.study.is_closed(Passage(from, next), later)
     and walks_freely(recording, next, later, to, arrival)
 }
@@ -199,7 +199,7 @@ fn one_passage(
   passage = Passage(from, to)
   ticks = recording.study.walking_time(passage)
 
-  var too_late = recording.last_change
+  var too_late = recording.unchanged_from
   if showing.until is some(turn) { too_late = min(too_late, turn) }
   if recording.study.closing_time(passage) is some(closed) {
     too_late = min(too_late, closed - ticks)

@@ -26,7 +26,7 @@ spec fn is_below(recording: Recording, low: Junction, high: Junction) -> Bool {
 // Once messages settle, each arrow leads to a lower sign, by a passage that never closes.
 proof fn settled_steps_descend(recording: Recording, step: Step) {
   claim if recording.is_settled()
-      and step.time >= recording.last_change
+      and step.time >= recording.unchanged_from
       and miners.obeys_sign(recording, step)
       and step.action is :leave(to) {
     is_below(recording, to, step.junction)
@@ -34,7 +34,7 @@ proof fn settled_steps_descend(recording: Recording, step: Step) {
   }
 
   if recording.is_settled()
-      and step.time >= recording.last_change
+      and step.time >= recording.unchanged_from
       and miners.obeys_sign(recording, step)
       and step.action is :leave(to) {
     prove recording.ended.network.signs[step.junction].display() == :arrow(to)
