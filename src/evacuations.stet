@@ -18,14 +18,17 @@ pub data Sighting { miner: Size, step: Step }
 fn is_earlier(a: Sighting, b: Sighting) -> Bool { (a.step.time, a.miner) < (b.step.time, b.miner) }
 
 pub type Evacuation {
-  pub readonly miners: List<Miner>,
-  recording: Recording,
-  shows_every_step: Bool,
-  upcoming: Heap<Sighting>,  // only each miner's next, since there may be billions
+  pub readonly miners: List<Miner> = [],
+  upcoming: Heap<Sighting> = Heap(),  // only each miner's next, since there may be billions
+
+  // This is only kept if the timeline shows every step, since a journey has just the notable ones.
+  recording: Recording? = none,
 }
 
 // A miner can't be followed until the last change is known, so this has a run of its own.
 pub fn Evacuation.new(study: Study, seed: Int, shows_every_step: Bool) -> Evacuation {
+  if study.miners.is_empty() { return Evacuation {} }
+
   recording = Recording(study, seed)
   escapes = Escapes(study)
   var stretches = Stretches(recording), miners = List<Miner>(), upcoming = Heap<Sighting>()
@@ -44,7 +47,7 @@ pub fn Evacuation.new(study: Study, seed: Int, shows_every_step: Bool) -> Evacua
     miners.push(Miner { name, journey, soonest: escapes.soonest(start) })
   }
 
-  Evacuation { miners, recording, shows_every_step, upcoming }
+  Evacuation { miners, upcoming, recording: if shows_every_step { recording } else { none } }
 }
 
 // Takes the timeline's next sighting, if it comes before this tick or no tick is given.
@@ -62,11 +65,11 @@ pub fn Evacuation.next_before(edit self, tick: Int?) -> Sighting? {
 
 fn Evacuation.step_after(self, sighting: Sighting) -> Step? {
   journey = @miners[sighting.miner].journey
-  if not @shows_every_step {
+  recording = @recording else {
     shown = journey.notable.partition_point(step => step.time <= sighting.step.time)
     return try journey.notable.get(shown)
   }
 
-  step = try next_step(@recording, sighting.step)
+  step = try next_step(recording, sighting.step)
   if journey.fate is :circling(_) and step == journey.last { none } else { step }
 }

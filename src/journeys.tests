@@ -117,7 +117,7 @@ test "nobody shelters with a way out, or circles when messages settle" (seed: u3
     recording = Recording(study, seed)
     var stretches = Stretches(recording)
     var simulation = Simulation(study, seed)
-    while simulation.advance() is not none {}
+    simulation.finish()
     for _, start in study.miners {
       Journey { fate, last, .. } = follow(edit stretches, start)
       closed = study.closures.keys().filter(passage => study.closures[passage].time <= last.time)

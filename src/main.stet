@@ -2,11 +2,12 @@
 import cli
 import io
 import system
-import ./evacuations { Evacuation }
+import ./evacuations { Evacuation, Miner }
 import ./reports { Report }
 import ./simulations { Simulation }
 import ./statements
 import ./studies { Study }
+import ./walks { Outcome }
 
 // Shows how a mine's exit signs turn as passages close, and which chambers they direct to shelter.
 data Options {
@@ -48,50 +49,59 @@ fn play(study: Study, options: Options, print: fn([u8]) fails io.Error) -> Bool 
 
   report = Report(study.mine, options.heights)
   var simulation = Simulation(study, options.seed)
-  var evacuation: Evacuation? = none
-  if not study.miners.is_empty() { evacuation = Evacuation(study, options.seed, options.steps) }
-  if not options.summary {
-    print("Signs at the start\n{report.signs(simulation.outcomes(study.mine))}\nTimeline\n")
-  }
-
-  while simulation.advance() is some(entry) {
-    if not options.summary {
-      print_miners_before(entry.time, edit evacuation, report, print)
-      print(report.entry(entry))
-    }
-  }
-
-  if not options.summary {
-    print_miners_before(none, edit evacuation, report, print)
-    print("\n")
+  var evacuation = Evacuation(study, options.seed, options.steps)
+  if options.summary {
+    simulation.finish()
+  } else {
+    print("Signs at the start\n{report.signs(simulation.outcomes(study.mine))}\n")
+    play_timeline(edit simulation, edit evacuation, report, print)
   }
 
   proof simulations.ends_settled(simulation)
   outcomes = simulation.outcomes(study.mine)
-  print("Signs at the end\n{report.signs(outcomes)}\n")
-  print("Directed to shelter\n{report.shelters(outcomes, simulation.closed)}\n")
-  if evacuation is some(followed) { print("Miners\n{report.miners(followed.miners)}\n") }
-  print(
-    reports.messages(
-      simulation.cables.traffic,
-      simulation.last_change,
-      simulation.network.is_quiet(),
-    )
-  )
-  print(report.verdict(outcomes))
+  print_ending(simulation, outcomes, evacuation.miners, report, print)
   outcomes.all(outcome => outcome.is_right())
 }
 
-fn print_miners_before(
-  tick: Int?,
-  edit evacuation: Evacuation?,
+// Finishes the run, and prints each line as it comes, since there may be too many to keep.
+fn play_timeline(
+  edit simulation: Simulation,
+  edit evacuation: Evacuation,
   report: Report,
   print: fn([u8]) fails io.Error,
 ) {
-  edit followed = evacuation else return
-  while followed.next_before(tick) is some(sighting) {
-    print(report.step(followed.miners[sighting.miner].name, sighting.step))
+  proved require simulation.overlooks_nothing()
+  claim if succeeds { simulation.is_played_out() }
+  claim identical(simulation.study, old simulation.study)
+
+  print("Timeline\n")
+  loop {
+    invariant simulation.overlooks_nothing() and identical(simulation.study, old simulation.study)
+
+    entry = simulation.advance()
+    while evacuation.next_before(entry?.time) is some(sighting) {
+      print(report.step(evacuation.miners[sighting.miner].name, sighting.step))
+    }
+
+    print(report.entry(entry else break))
   }
+
+  print("\n")
+}
+
+fn print_ending(
+  simulation: Simulation,
+  outcomes: [Outcome],
+  miners: [Miner],
+  report: Report,
+  print: fn([u8]) fails io.Error,
+) {
+  print("Signs at the end\n{report.signs(outcomes)}\n")
+  print("Directed to shelter\n{report.shelters(outcomes, simulation.closed)}\n")
+  if not miners.is_empty() { print("Miners\n{report.miners(miners)}\n") }
+  is_quiet = simulation.network.is_quiet()
+  print(reports.messages(simulation.cables.traffic, simulation.last_change, is_quiet))
+  print(report.verdict(outcomes))
 }
 
 fn main() -> u8 {

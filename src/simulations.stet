@@ -141,6 +141,14 @@ pub fn Simulation.advance(edit self) -> Entry? {
   none
 }
 
+// Runs to the end, for a caller who has no use for the timeline.
+pub fn Simulation.finish(edit self) {
+  proved require @overlooks_nothing()
+  claim @is_played_out()
+
+  while @advance() is not none {}
+}
+
 fn Simulation.is_over(self) -> Bool { @agenda.is_empty() and @hold_ends.first() is none }
 
 // Does the next task, or ends the next hold. A hold ends after all of its tick's tasks.

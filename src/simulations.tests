@@ -199,7 +199,7 @@ test "a repeat that falls due after its cable is cut isn't sent, or counted" {
   // Junction 1 announces at 5, and would repeat that at 8.
   study = study_of("passage 0 1 2\nexit 0\nclose 0 1 at 5\nclose 1 2 at 6 noticed after 9 9")
   var simulation = Simulation(study, 1)
-  while simulation.advance() is not none {}
+  simulation.finish()
   expect simulation.cables.traffic == Traffic { sent: 1, lost: 1 }
 }
 

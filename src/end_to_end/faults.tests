@@ -164,7 +164,7 @@ test "the summary and the exit code agree with a model, when cables are dead" (s
   expect study_of(text_of(study)) == study
 
   var simulation = Simulation(study, 1)
-  while simulation.advance() is not none {}
+  simulation.finish()
   displays = simulation.network.signs.map(sign => sign.display())
   closed = Set.of(study.closures.keys())
   groups = models.shelters(study.mine, closed, displays)
