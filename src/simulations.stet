@@ -128,6 +128,10 @@ pub fn Simulation.advance(edit self) -> Entry? {
   claim if result is some(entry) { entry.time == @now() and entry.time >= (old self).now() }
   claim @last_change == (result?.time else old @last_change)
 
+  // Tasks come off the agenda and are performed only by steps, one at a time.
+  claim before Simulation.perform(_, due) { last Agenda.next returned some(due) }
+  claim Agenda.next.calls.size == Simulation.step.calls.size
+
   while not @is_over() {
     invariant @overlooks_nothing() and identical(@study, old @study)
     invariant tells_all(none, old @network, @network) and @now() >= (old self).now()
@@ -155,7 +159,7 @@ fn Simulation.is_over(self) -> Bool { @agenda.is_empty() and @hold_ends.first() 
 inline fn Simulation.step(edit self) -> Change? {
   claim tells_all(reaction_in(result), old @network, @network) and @now() >= (old self).now()
 
-  // Each task that comes off the agenda is performed, once and before the next.
+  // The task that comes off the agenda is performed, once.
   claim Agenda.next.calls.size == 1
   claim before Simulation.perform(_, due) { last Agenda.next returned some(due) }
   claim Simulation.perform.calls.size == Int(Agenda.next returned some(_))
