@@ -2,19 +2,17 @@
 # Runs the built program, $PROGRAM, on a room-and-pillar mine of 10,000 junctions, with a shaft at
 # two opposite corners. Messages are faulty, and roofs fall all through the run.
 set -eu
+. "$(dirname "$0")/mines.sh"
 
+faulty_grid > mine
 awk 'BEGIN {
-  for (row = 0; row < 100; row++) for (at = 1; at < 100; at++) {
-    print "passage", row "/" (at - 1), row "/" at
-    print "passage", (at - 1) "/" row, at "/" row
-
-    # Row 0 and every column stay open, so these closures cut nobody off.
-    if (row > 0 && (row * 7 + at * 13) % 5 == 0)
+  # Row 0 and every column stay open, so these closures cut nobody off.
+  for (row = 1; row < 100; row++) for (at = 1; at < 100; at++) {
+    if ((row * 7 + at * 13) % 5 == 0)
       print "close", row "/" (at - 1), row "/" at, "at", (row * at * 31) % 3000
   }
-  print "passage north 0/0\npassage south 99/99\nexit north south\nclose north 0/0 at 100"
-  print "lose 20%\nduplicate 10%\ndelay 1 to 5"
-}' > mine
+  print "close north 0/0 at 100"
+}' >> mine
 
 "$PROGRAM" --summary mine > out
 test "$(grep -c ' to south' out)" -eq 10000

@@ -2,18 +2,16 @@
 # Runs the built program, $PROGRAM, with a thousand miners in mines of 10,000 junctions. Each run
 # takes seconds, and would take hours if it went tick by tick, or lap by lap.
 set -eu
+. "$(dirname "$0")/mines.sh"
 
-# Everyone crosses a room-and-pillar mine, after the nearer shaft is lost. The cables are faulty.
+# Everyone crosses a room-and-pillar mine, after the nearer shaft is lost.
+faulty_grid > grid
 awk 'BEGIN {
-  for (row = 0; row < 100; row++) for (at = 1; at < 100; at++) {
-    print "passage", row "/" (at - 1), row "/" at
-    print "passage", (at - 1) "/" row, at "/" row
+  for (row = 0; row < 100; row++) for (at = 1; at < 100; at++)
     print "walk", (at - 1) "/" row, at "/" row, 1 + (row * 7919 + at * at * 31) % 50
-  }
-  print "passage north 0/0\npassage south 99/99\nexit north south\nclose north 0/0 at 10"
-  print "lose 20%\nduplicate 10%\ndelay 1 to 5\nwalk 20"
+  print "close north 0/0 at 10\nwalk 20"
   for (miner = 0; miner < 1000; miner++) print "miner", miner, "at", int(miner / 40) "/" miner % 40
-}' > grid
+}' >> grid
 
 timeout 60 "$PROGRAM" grid > out
 grep -q '^  1000 of 1000 out, the last at ' out
