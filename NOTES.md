@@ -35,7 +35,6 @@
 - A passage is named by its two ends, so a second one between the same junctions is refused, as is
   one from a junction to itself, and a second closure of the same passage.
 - An exit never closes. To lose one, close the passages that lead to it.
-- A later `lose`, `duplicate` or `delay` line replaces an earlier one, and covers the whole run.
 
 ### The signs
 - Showing SHELTER counts as raising. So a sign that hears of a cutoff keeps its arrow until its last

@@ -1,8 +1,9 @@
-// The files in examples/, as they stand.
+// The files in examples/ and README.md's first study, as they stand.
 import server/scenarios
 import ./command { report }
 
 const examples = embed "../../examples/"
+const readme: [u8] = embed "../../README.md"
 
 const day_shift_report = """
   Signs at the start
@@ -86,6 +87,16 @@ const day_shift_report = """
   Every junction with a way out is led to an exit, and every other one to shelter.
 
   """
+
+fn between(text: Str, start: Str, end: Str) -> Text {
+  rest = text.cut_text(start).1 else panic("the page has no {start}")
+  rest.cut_text(end).0
+}
+
+test "README.md's first study prints what it shows" with scenarios {
+  page = readme.utf8_lossy()
+  expect report(input: between(page, "<<'END'\n", "END\n")) == between(page, "```text\n", "```")
+}
 
 test "an evacuation of the example mine" with scenarios {
   expect report("salt-mine.txt roof-falls.txt day-shift.txt", files: examples) == day_shift_report
