@@ -1,6 +1,6 @@
 #!/bin/sh
-# Times the built program, $PROGRAM, on a cut-off drift, and checks that a thousand miners add little
-# to it, whatever their pace against the signs' searches.
+# Times the built program, $PROGRAM, on a cut-off drift, and checks that a thousand miners add
+# little to it, whatever their pace against the signs' searches.
 set -eu
 . "$(dirname "$0")/mines.sh"
 
