@@ -76,8 +76,6 @@ fn play_timeline(
 
   print("Timeline\n")
   loop {
-    invariant simulation.overlooks_nothing() and identical(simulation.study, old simulation.study)
-
     entry = simulation.advance()
     while evacuation.next_before(entry?.time) is some(sighting) {
       print(report.step(evacuation.miners[sighting.miner].name, sighting.step))

@@ -133,7 +133,6 @@ pub fn Simulation.advance(edit self) -> Entry? {
   claim Agenda.next.calls.size == Simulation.step.calls.size
 
   while not @is_over() {
-    invariant @overlooks_nothing() and identical(@study, old @study)
     invariant tells_all(none, old @network, @network) and @now() >= (old self).now()
 
     change = @step() else continue

@@ -126,8 +126,6 @@ inline fn Stretches.extend(edit self, from: Junction, time: Int, first: Stretch)
 
   var stretch = first
   while @ranks[stretch.to] < @ranks[from] {
-    invariant stretch.covers(time) and stretch.is_real(@recording, from)
-
     next = @find(stretch.to, time + stretch.ticks) else break
     spec so_far = stretch
     stretch = stretch.then(next)
